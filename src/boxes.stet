@@ -1,0 +1,29 @@
+// The box between a result and the worst acceptable point.
+//
+// All boxes share that point as a corner, so a box is just the lengths of its sides, and a longer
+// side is a better score. A function that takes `axes` looks at only that many leading sides, which
+// is how a cross-section is measured.
+import big { Integer }
+
+pub const max_axes = 4
+
+pub type Axes = Int where 0 <= it <= max_axes
+
+// With fewer than four measures, the spare sides are 1, which leaves every volume as it is.
+pub data Box { sides: [u64; max_axes] }
+
+pub fn Box.contains(self, other: Box, axes: Axes = max_axes) -> Bool {
+  every axis in 0..axes { other.sides[axis] <= @sides[axis] }
+}
+
+pub fn Box.overlap(self, other: Box) -> Box {
+  [a, b, c, d] = @sides
+  [w, x, y, z] = other.sides
+  Box { sides: [min(a, w), min(b, x), min(c, y), min(d, z)] }
+}
+
+pub fn Box.volume(self, axes: Axes = max_axes) -> Integer {
+  var product = Integer.from_int(1)
+  for axis in 0..axes { product = product.mul(Integer.from_i128(@sides[axis])) }
+  product
+}
