@@ -1,0 +1,69 @@
+// What results are scored on, and how a row of scores becomes a box.
+import ./boxes { Box, max_axes }
+
+pub type Better = lower | higher
+pub data Measure { name: Text, worst: Int, better: Better = :lower }
+pub type Measures = List<Measure> where 2 <= it.size <= max_axes
+
+// Returns how far a score is from the worst acceptable one, or none if it's worse than that.
+pub fn Measure.margin(self, score: Int) -> u64? {
+  u64.of(match @better {
+    :lower => i128(@worst) - score
+    :higher => i128(score) - @worst
+  })
+}
+
+// Returns none if any score is unacceptable.
+pub fn box_of(measures: Measures, scores: [Int]) -> Box? {
+  require scores.size == measures.size
+
+  var sides = [u64(1); max_axes]
+  for axis, measure in measures { sides[axis] = try measure.margin(scores[axis]) }
+  Box { sides }
+}
+
+pub type BadMeasures = malformed(Text) | repeated(Text) | wrong_count(Int) | unknown(Text)
+
+pub BadMeasures is Shown {
+  fn text(self) -> LogLine {
+    match self {
+      :malformed(item) => "--worst needs NAME=N, where N is a 64-bit whole number, but has {item}"
+      :repeated(name) => "--worst names {name} twice"
+      :wrong_count(count) => "--worst needs two to four measures, but has {count}"
+      :unknown(name) => "--maximize names {name}, which isn't in --worst"
+    }
+  }
+}
+
+// Reads the values of --worst, such as "delay=100,cost=40", and of --maximize.
+pub fn parse(worst: [Text], maximize: [Text]) -> Measures {
+  var measures = List<Measure>()
+  for item in comma_separated(worst) {
+    measure = parse_measure(item) else fail BadMeasures.malformed(item)
+    if measures.any(other => other.name == measure.name) { fail BadMeasures.repeated(measure.name) }
+    measures.push(measure)
+  }
+
+  for name in comma_separated(maximize) {
+    edit measure =
+      measures.first_where(each => each.name == name) else fail BadMeasures.unknown(name)
+    measure.better = :higher
+  }
+
+  Measures.of(measures) else fail BadMeasures.wrong_count(measures.size)
+}
+
+fn parse_measure(item: Str) -> Measure? {
+  (name, some(worst)) = item.cut_last('=') else return none
+  if name.is_blank() { return none }
+  Measure { name: name.trim(), worst: try worst.trim().to_int() }
+}
+
+fn comma_separated(values: [Text]) -> List<Text> {
+  var items = List<Text>()
+  for value in values {
+    for item in value.split(',') { items.push(item.trim()) }
+  }
+
+  items
+}
