@@ -1,0 +1,71 @@
+// Reads a batch of trial results from CSV.
+import csv
+import ./boxes { Box }
+import ./measures { Measures, box_of }
+
+// Scores are in the order of the measures.
+pub data Trial { name: Text, scores: List<Int>, box: Box }
+
+// A result that's past the worst acceptable point, and so has no box.
+pub data Reject { name: Text, scores: List<Int> }
+
+pub data Batch { trials: List<Trial>, rejects: List<Reject> }
+
+pub type BadBatch = missing_column(Text) | bad_score(line: Int, column: Text, cell: Text)
+
+pub BadBatch is Shown {
+  fn text(self) -> LogLine {
+    match self {
+      :missing_column(name) => "the header has no column named {name}"
+      :bad_score(line, column, cell) =>
+        "line {line}: {column} must be a 64-bit whole number, but is {cell}"
+    }
+  }
+}
+
+data Row { line: Int, label: Text, scores: List<Int> }
+
+pub fn parse(text: Str, measures: Measures) -> Batch {
+  rows = read_rows(text, measures)
+  var label_counts = Map<Text, Int>()
+  for row in rows { label_counts.increment(row.label) }
+
+  var batch = Batch { trials: [], rejects: [] }
+  for row in rows {
+    name = row.name(is_label_shared: label_counts[row.label] > 1)
+    if box_of(measures, row.scores) is some(box) {
+      batch.trials.push(Trial { name, scores: row.scores, box })
+    } else {
+      batch.rejects.push(Reject { name, scores: row.scores })
+    }
+  }
+
+  batch
+}
+
+fn Row.name(self, is_label_shared: Bool) -> Text {
+  if @label.is_empty() { return "line {@line}" }
+  if is_label_shared { "{@label} (line {@line})" } else { @label }
+}
+
+fn read_rows(text: Str, measures: Measures) -> List<Row> {
+  var reader = csv.named_reader(text, ',')
+  reader.rename_columns(name => name.trim())
+  columns = measures.map(measure => {
+    reader.names.find(measure.name) else fail BadBatch.missing_column(measure.name)
+  })
+
+  var rows = List<Row>()
+  while reader.next() {
+    scores = columns.map(column => {
+      cell = reader.row[column].trim()
+      cell.to_int() else fail BadBatch.bad_score(reader.line, reader.names[column], cell)
+    })
+
+    // The first column labels the rows, unless it's a measure.
+    label = if columns.has(0) { "" } else { reader.row[0].trim() }
+    rows.push(Row { line: reader.line, label, scores })
+  }
+
+  rows
+}

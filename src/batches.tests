@@ -1,0 +1,33 @@
+import ./grid { box }
+
+fn batch_of(text: Str) -> Batch { parse(text, measures.parse(["delay=10,cost=20"], [])) }
+
+fn names(text: Str) -> List<Text> { batch_of(text).trials.map(trial => trial.name) }
+
+test "columns are found by name, and the others are ignored" {
+  text = "\u{feff}design, cost ,note,delay\r\n\"a, b\", 5 ,ok,-1\r\n\r\nslow,1,,11"
+  expect batch_of(text) == Batch {
+    trials: [Trial { name: "a, b", scores: [-1, 5], box: box(11, 15) }],
+    rejects: [Reject { name: "slow", scores: [11, 1] }],
+  }
+}
+
+test "a header alone is an empty batch" {
+  expect batch_of("delay,cost\n") == Batch { trials: [], rejects: [] }
+}
+
+test "line numbers stand in for names that are missing or shared" {
+  expect names("delay,cost\n1,2\n\n3,4\n") == ["line 2", "line 4"]
+  expect names("name,delay,cost\na,1,2\n,1,2\nb,1,2\na,3,4\n")
+    == ["a (line 2)", "line 3", "b", "a (line 5)"]
+}
+
+test "a batch with a mistake is refused" {
+  expect batch_of("") fails BadBatch(:missing_column("delay"))
+  expect batch_of("name,delay\na,1\n") fails BadBatch(:missing_column("cost"))
+  expect batch_of("delay,cost\n1\n") fails csv.ParseError { line: 2, kind: :wrong_cell_count }
+  expect batch_of("delay,cost, cost\n") fails csv.ParseError { kind: :duplicate_column, .. }
+
+  cell = each("", "1.5", "1e3", "many", "9223372036854775808")
+  expect batch_of("delay,cost\n1,2\n3,{cell}\n") fails BadBatch(:bad_score(3, "cost", _))
+}
