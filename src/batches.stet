@@ -6,6 +6,8 @@ import ./measures { Measures, box_of }
 // Scores are in the order of the measures.
 pub data Trial { name: Text, scores: List<Int>, box: Box }
 
+pub fn boxes_of(trials: [Trial]) -> List<Box> { trials.map(trial => trial.box) }
+
 // A result that's past the worst acceptable point, and so has no box.
 pub data Reject { name: Text, scores: List<Int> }
 

@@ -16,6 +16,9 @@ pub fn Box.contains(self, other: Box, axes: Axes = max_axes) -> Bool {
   every axis in 0..axes { other.sides[axis] <= @sides[axis] }
 }
 
+// True if this box's result is no worse on any measure, and better on at least one.
+pub fn Box.beats(self, other: Box) -> Bool { @contains(other) and not other.contains(self) }
+
 pub fn Box.overlap(self, other: Box) -> Box {
   [a, b, c, d] = @sides
   [w, x, y, z] = other.sides

@@ -1,4 +1,5 @@
-import ./grid { SmallBox, box, boxes_of, count_cells }
+import ./batches { boxes_of }
+import ./grid { Point, box, count_cells, trials_of }
 
 test "overlap is counted once" {
   expect union([]).to_int() == 0
@@ -22,10 +23,11 @@ test "the largest boxes are measured exactly" {
   ]) == whole.sub_int(1)
 }
 
-test "volumes match a count of cells" (small: List<SmallBox>) {
-  all = boxes_of(small)
-  expect union(all).to_int() == count_cells(all)
+test "volumes match a count of cells" (points: List<Point>) {
+  trials = trials_of(points)
+  all = boxes_of(trials)
+  expect union(all).to_int() == count_cells(trials)
   if all.first() is some(first) {
-    expect added(first, all[1..]).to_int() == count_cells(all) - count_cells(all[1..])
+    expect added(first, all[1..]).to_int() == count_cells(trials) - count_cells(trials[1..])
   }
 }
