@@ -1,0 +1,96 @@
+// What each command prints.
+import big { Integer }
+import unicode
+import ./batches { Batch, Reject, Trial }
+import ./front
+import ./measures { Measures }
+
+pub fn volume(batch: Batch, measures: Measures) -> Text {
+  kept = front.unbeaten(batch.trials)
+  total = front.total_volume(batch.trials)
+  summary = """
+    volume: {grouped(total)}
+    results: {kept.size} kept, {batch.trials.size - kept.size} beaten, {batch.rejects.size} unacceptable
+
+    """
+
+  paragraphs([
+    summary,
+    kept_table(kept, total, measures),
+    beaten_table(batch.trials, kept, measures),
+    reject_table(batch.rejects, measures),
+  ])
+}
+
+fn kept_table(kept: [Trial], total: Integer, measures: Measures) -> Text {
+  var table = Table.of_results("kept", measures, ["unique", "share"])
+  for at, unique in front.unique_volumes(kept) {
+    table.add_result(kept[at].name, kept[at].scores, [grouped(unique), percent(unique, total)])
+  }
+
+  table.text()
+}
+
+fn beaten_table(trials: [Trial], kept: [Trial], measures: Measures) -> Text {
+  var table = Table.of_results("beaten", measures, ["by"], :left)
+  for trial in trials {
+    if kept.first_where(other => other.box.beats(trial.box)) is some(winner) {
+      table.add_result(trial.name, trial.scores, [winner.name])
+    }
+  }
+
+  table.text()
+}
+
+fn reject_table(rejects: [Reject], measures: Measures) -> Text {
+  var table = Table.of_results("unacceptable", measures, ["on"], :left)
+  for reject in rejects {
+    var failed = List<Text>()
+    for at, measure in measures {
+      if measure.margin(reject.scores[at]) is none { failed.push(measure.name) }
+    }
+
+    table.add_result(reject.name, reject.scores, [failed.join(", ")])
+  }
+
+  table.text()
+}
+
+// The first row holds the headings.
+type Table { rows: List<List<Text>>, alignments: List<unicode.Align> }
+
+// Starts a table with a column of names, one for each measure, and then the extra ones.
+fn Table.of_results(
+  title: Str,
+  measures: Measures,
+  extras: [Text],
+  extra_alignment: unicode.Align = :right,
+) -> Table {
+  var headings: List<Text> = [title], alignments: List<unicode.Align> = [:left]
+  headings += measures.map(measure => measure.name) + extras
+  alignments.grow_by(measures.size, :right)
+  alignments.grow_by(extras.size, extra_alignment)
+  Table { rows: [headings], alignments }
+}
+
+fn Table.add_result(edit self, name: Text, scores: [Int], extras: [Text]) {
+  @rows.push([name] + scores.map(score => "{score}") + extras)
+}
+
+// A table that has only its headings is left out.
+fn Table.text(self) -> Text {
+  if @rows.size == 1 { "" } else { unicode.format_table(@rows, @alignments) }
+}
+
+fn paragraphs(parts: [Text]) -> Text { parts.filter(part => not part.is_empty()).join("\n") }
+
+fn grouped(number: Integer) -> Text { number.decimal().with_commas() }
+
+// Rounds to a tenth of a percent, but shows 0.0% and 100.0% only when they're exact.
+fn percent(part: Integer, whole: Integer) -> Text {
+  rounded = part.mul_int(1000).div_rounded(whole, :half_up) else return "-"
+  tenths = rounded.to_int() else panic("a part is no more than the whole")
+  if tenths == 0 and not part.is_zero() { return "<0.1%" }
+  if tenths == 1000 and part != whole { return ">99.9%" }
+  "{tenths / 10}.{tenths % 10}%"
+}
