@@ -13,6 +13,8 @@ pub data Reject { name: Text, scores: List<Int> }
 
 pub data Batch { trials: List<Trial>, rejects: List<Reject> }
 
+pub fn Batch.size(self) -> Int { @trials.size + @rejects.size }
+
 pub type BadBatch = missing_column(Text) | bad_score(line: Int, column: Text, cell: Text)
 
 pub BadBatch is Shown {

@@ -15,10 +15,19 @@ data Options {
 
 type Command =
   | volume(file: cli.FileOrDash)  // show a batch's volume, and what each design alone adds to it
+  | shortlist(file: cli.FileOrDash, Shortlist)  // pick the designs that add the most volume
+
+data Shortlist {
+  count: Count = 5,  // how many designs to pick, at most
+}
+
+type Count = Int where it >= 1
 
 Options is cli.Cli {
   worst as "-w --worst LIMITS", maximize as "--maximize NAMES", command as "COMMAND"
 }
+
+Shortlist is cli.Cli { count as "-n --count" }
 
 type BadInput { message: LogLine }
 
@@ -31,6 +40,7 @@ fn read_batch(file: cli.FileOrDash, measures: Measures) -> Batch {
 fn run(command: Command, measures: Measures) -> Text {
   match command {
     :volume(file) => report.volume(read_batch(file, measures), measures)
+    :shortlist(file, wanted) => report.shortlist(read_batch(file, measures), measures, wanted.count)
   }
 }
 

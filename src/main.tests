@@ -41,6 +41,19 @@ test "volume accounts for every result" with scenarios {
   })
 }
 
+test "shortlist shows what each pick adds" with scenarios {
+  with_tool(() => {
+    expect run_command("shortlist first --worst delay=10,cost=10 -n 2") == printed("""
+      shortlist: 2 of 5 results
+      volume: 33 of 39
+
+      pick   delay  cost  adds  covered  share
+      even       5     5    25       25  64.1%
+      cheap      8     1     8       33  84.6%
+      """)
+  })
+}
+
 test "a measure can be maximized" with scenarios {
   with_tool(() => {
     input = "name,rate,cost\na,9,4\nb,8,4\nc,1,11\n"
@@ -64,6 +77,8 @@ test "an empty batch has no volume" with scenarios {
   with_tool(() => {
     expect run_command("volume - -w a=1,b=1", "a,b\n")
       == printed("volume: 0\nresults: 0 kept, 0 beaten, 0 unacceptable")
+    expect run_command("shortlist - -w a=1,b=1", "a,b\n")
+      == printed("shortlist: 0 of 0 results\nvolume: 0 of 0")
   })
 }
 
@@ -82,6 +97,7 @@ test "a bad command line exits with 2" with scenarios {
   with_tool(() => {
     expect run_command("volume first")
       == refused(2, "--worst needs two to four measures, but has 0 (see --help)")
+    expect run_command("shortlist first -w delay=10,cost=10 -n 0").exit_code == 2
     expect run_command("--help").stdout.contains("usage")
   })
 }

@@ -4,6 +4,7 @@ import unicode
 import ./batches { Batch, Reject, Trial }
 import ./front
 import ./measures { Measures }
+import ./shortlist { choose }
 
 pub fn volume(batch: Batch, measures: Measures) -> Text {
   kept = front.unbeaten(batch.trials)
@@ -54,6 +55,26 @@ fn reject_table(rejects: [Reject], measures: Measures) -> Text {
   }
 
   table.text()
+}
+
+pub fn shortlist(batch: Batch, measures: Measures, count: Int) -> Text {
+  picks = choose(batch.trials, count)
+  total = front.total_volume(batch.trials)
+  var table = Table.of_results("pick", measures, ["adds", "covered", "share"])
+  var covered = Integer.from_int(0)
+  for pick in picks {
+    covered = covered.add(pick.adds)
+    volumes = [grouped(pick.adds), grouped(covered), percent(covered, total)]
+    table.add_result(pick.trial.name, pick.trial.scores, volumes)
+  }
+
+  summary = """
+    shortlist: {picks.size} of {batch.size().with_noun("result", "results")}
+    volume: {grouped(covered)} of {grouped(total)}
+
+    """
+
+  paragraphs([summary, table.text()])
 }
 
 // The first row holds the headings.
