@@ -16,6 +16,11 @@ data Options {
 type Command =
   | volume(file: cli.FileOrDash)  // show a batch's volume, and what each design alone adds to it
   | shortlist(file: cli.FileOrDash, Shortlist)  // pick the designs that add the most volume
+  | compare(files: Files)  // compare batches, and list the tradeoffs that only one offers
+
+type Files = List<cli.FileOrDash>
+  where it.size >= 2, "must name at least two batches",
+    it.count(file => file.text() == "-") <= 1, "can name standard input only once"
 
 data Shortlist {
   count: Count = 5,  // how many designs to pick, at most
@@ -41,6 +46,10 @@ fn run(command: Command, measures: Measures) -> Text {
   match command {
     :volume(file) => report.volume(read_batch(file, measures), measures)
     :shortlist(file, wanted) => report.shortlist(read_batch(file, measures), measures, wanted.count)
+    :compare(files) => {
+      names: List<Text> = files.map(file => file.text())
+      report.compare(names, files.map(file => read_batch(file, measures)), measures)
+    }
   }
 }
 

@@ -54,6 +54,25 @@ test "shortlist shows what each pick adds" with scenarios {
   })
 }
 
+test "compare lists what each batch offers alone" with scenarios {
+  with_tool(() => {
+    second = "design,cost,delay\nsame,5,5\nfaster,7,1\n"
+    expect run_command("compare first - --worst delay=10,cost=10", second) == printed("""
+      combined volume: 45
+
+      batch  results  volume  share  alone
+      first        5      39  86.7%      8
+      -            2      37  82.2%      6
+
+      only in first  delay  cost  adds
+      cheap              8     1     8
+
+      only in -  delay  cost  adds
+      faster         1     7     6
+      """)
+  })
+}
+
 test "a measure can be maximized" with scenarios {
   with_tool(() => {
     input = "name,rate,cost\na,9,4\nb,8,4\nc,1,11\n"
@@ -98,6 +117,10 @@ test "a bad command line exits with 2" with scenarios {
     expect run_command("volume first")
       == refused(2, "--worst needs two to four measures, but has 0 (see --help)")
     expect run_command("shortlist first -w delay=10,cost=10 -n 0").exit_code == 2
+    expect run_command("compare first -w delay=10,cost=10")
+      == refused(2, "FILES: must name at least two batches (see --help)")
+    expect run_command("compare - - -w delay=10,cost=10")
+      == refused(2, "FILES: can name standard input only once (see --help)")
     expect run_command("--help").stdout.contains("usage")
   })
 }

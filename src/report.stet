@@ -2,6 +2,7 @@
 import big { Integer }
 import unicode
 import ./batches { Batch, Reject, Trial }
+import ./comparison { Offer }
 import ./front
 import ./measures { Measures }
 import ./shortlist { choose }
@@ -75,6 +76,40 @@ pub fn shortlist(batch: Batch, measures: Measures, count: Int) -> Text {
     """
 
   paragraphs([summary, table.text()])
+}
+
+pub fn compare(names: [Text], batches: [Batch], measures: Measures) -> Text {
+  require names.size == batches.size
+
+  combined = front.total_volume(comparison.pooled(batches))
+  var overview = Table {
+    rows: [["batch", "results", "volume", "share", "alone"]],
+    alignments: [:left, :right, :right, :right, :right],
+  }
+
+  var offers = List<Text>()
+  for at, name in names {
+    standing = comparison.standing(batches, at)
+    overview.rows.push([
+      name,
+      "{batches[at].size()}",
+      grouped(standing.volume),
+      percent(standing.volume, combined),
+      grouped(standing.alone),
+    ])
+    offers.push(offer_table(name, standing.offers, measures))
+  }
+
+  paragraphs(["combined volume: {grouped(combined)}\n", overview.text()] + offers)
+}
+
+fn offer_table(batch_name: Str, offers: [Offer], measures: Measures) -> Text {
+  var table = Table.of_results("only in {batch_name}", measures, ["adds"])
+  for offer in offers {
+    table.add_result(offer.trial.name, offer.trial.scores, [grouped(offer.adds)])
+  }
+
+  table.text()
 }
 
 // The first row holds the headings.
