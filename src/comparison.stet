@@ -1,5 +1,6 @@
 // What each of several batches offers that the rest don't.
 import big { Integer }
+import parallel
 import ./batches { Batch, Trial, boxes_of }
 import ./front
 import ./volume
@@ -27,7 +28,7 @@ pub fn standing(batches: [Batch], at: Size) -> Standing {
 
 fn offered_alone(ours: [Trial], rivals: [Trial]) -> List<Offer> {
   rival_boxes = boxes_of(rivals)
-  front.unbeaten(ours)
-    .filter(trial => not rivals.any(rival => rival.box.contains(trial.box)))
-    .map(trial => Offer { trial, adds: volume.added(trial.box, rival_boxes) })
+  unmatched =
+    front.unbeaten(ours).filter(trial => not rivals.any(rival => rival.box.contains(trial.box)))
+  parallel.map(unmatched, trial => Offer { trial, adds: volume.added(trial.box, rival_boxes) })
 }

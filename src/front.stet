@@ -1,5 +1,6 @@
 // The results that nothing beats, which are known as the Pareto front, and what each contributes.
 import big { Integer }
+import parallel
 import ./batches { Trial, boxes_of }
 import ./volume
 
@@ -20,5 +21,5 @@ pub fn total_volume(trials: [Trial]) -> Integer { volume.union(boxes_of(unbeaten
 // Returns, for each trial, the volume that none of the others cover.
 pub fn unique_volumes(trials: [Trial]) -> List<Integer> {
   boxes = boxes_of(trials)
-  List.filled_by(boxes.size, at => volume.added(boxes[at], boxes[..at] + boxes[at + 1..]))
+  parallel.filled_by(boxes.size, at => volume.added(boxes[at], boxes[..at] + boxes[at + 1..]))
 }

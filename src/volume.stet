@@ -1,23 +1,24 @@
-// The exact volume of a union of boxes, by the WFG algorithm (While, Bradstreet and Barone, 2012).
+// The exact volume of a union of boxes, by a form of the WFG algorithm (While, Bradstreet and
+// Barone, 2012), which takes away one axis at each level of recursion.
 import big { Integer }
 import ./boxes { Axes, Box, max_axes }
 
 // Returns the volume that at least one of the boxes covers.
 pub fn union(boxes: [Box], axes: Axes = max_axes) -> Integer {
-  if axes == 0 {
-    return Integer.from_int(if boxes.is_empty() { 0 } else { 1 })
-  }
+  if boxes.is_empty() { return Integer.from_int(0) }
+  if axes == 0 { return Integer.from_int(1) }
+
+  up = axes - 1
+  var tallest_first = copy boxes
+  sort_tallest_first(edit tallest_first, up)
 
   // Taken from the tallest down, each box adds a prism: the part of its base that the earlier bases
   // leave bare, for the whole of its height.
-  up = axes - 1
-  var tallest_first = outermost(boxes, axes)
-  tallest_first.sort_with((a, b) => a.sides[up] > b.sides[up])
-
-  var total = Integer.from_int(0)
-  for at, box in tallest_first {
-    base = added(box, tallest_first[..at], up)
-    total = total.add(base.mul(Integer.from_i128(box.sides[up])))
+  var total = Integer.from_int(0), bases = List<Box>()
+  for box in tallest_first {
+    if bases.any(base => base.contains(box, up)) { continue }
+    total = total.add(added(box, bases, up).mul(Integer.from_i128(box.sides[up])))
+    add_base(edit bases, box, up)
   }
 
   total
@@ -29,14 +30,15 @@ pub fn added(box: Box, others: [Box], axes: Axes = max_axes) -> Integer {
   box.volume(axes).sub(union(overlaps, axes))
 }
 
-// Drops each box that's inside another. Few overlaps survive this, which is what makes WFG fast.
-fn outermost(boxes: [Box], axes: Axes) -> List<Box> {
-  var kept = List<Box>()
-  for box in boxes {
-    if kept.any(other => other.contains(box, axes)) { continue }
-    kept.retain(other => not box.contains(other, axes))
-    kept.push(box)
-  }
+// For speed, this drops the bases that the new one hides, and keeps the rest in the order that the
+// next level will sort them into.
+fn add_base(edit bases: List<Box>, box: Box, axes: Axes) {
+  bases.retain(base => not box.contains(base, axes))
+  bases.push(box)
+  if axes > 0 { sort_tallest_first(edit bases, axes - 1) }
+}
 
-  kept
+// Overlaps often tie in height. A box then goes before those that it contains, which are skipped.
+fn sort_tallest_first(edit boxes: List<Box>, up: Axes) {
+  boxes.sort_with((a, b) => (a.sides[up], a.sides) > (b.sides[up], b.sides))
 }

@@ -1,0 +1,76 @@
+#!/usr/bin/env python3
+"""Runs each command on hundreds of unbeaten results, whose volumes need over 200 bits."""
+import itertools
+import math
+import os
+import random
+import subprocess
+
+
+def save(name, points):
+    with open(name, "w") as file:
+        file.write("name,a,b,c,d\n")
+        for at, point in enumerate(points):
+            file.write(f"design{at},{','.join(map(str, point))}\n")
+
+
+def run(worst, *arguments):
+    """Returns the words of each line that the command prints, without commas."""
+    limits = ",".join(f"{name}={worst}" for name in "abcd")
+    output = subprocess.check_output([os.environ["PROGRAM"], *arguments, "-w", limits], text=True)
+    return [line.split() for line in output.replace(",", "").splitlines() if line]
+
+
+def designs(lines):
+    return [line for line in lines if line[0].startswith("design")]
+
+
+def sliced_volume(points, worst):
+    """Adds up the slabs between one score and the next, which isn't how the program does it."""
+    points = sorted(points)
+    ends = [point[0] for point in points[1:]] + [worst]
+    if len(points[0]) == 2:
+        sections = itertools.accumulate((worst - point[1] for point in points), max)
+    else:
+        rests = [point[1:] for point in points]
+        sections = (sliced_volume(rests[: at + 1], worst) for at in range(len(points)))
+    return sum((end - point[0]) * section for point, end, section in zip(points, ends, sections))
+
+
+def check_lattice():
+    """Takes the 969 points whose steps add up to 16. They miss just the cells with a lower sum."""
+    step = 10**17
+    cells = (cell for cell in itertools.product(range(17), repeat=4) if sum(cell) == 16)
+    save("lattice", [[step * n for n in cell] for cell in cells])
+    total = str((17**4 - math.comb(19, 4)) * step**4)
+
+    lines = run(17 * step, "volume", "lattice")
+    assert lines[0] == ["volume:", total]
+    assert [line[5] for line in designs(lines)] == [str(step**4)] * 969
+
+    lines = run(17 * step, "shortlist", "lattice", "-n", "1000")
+    assert lines[1] == ["volume:", total, "of", total]
+    assert len(designs(lines)) == 969
+
+
+def check_sphere():
+    """Takes 400 points on a sphere, where no scores tie, as two batches."""
+    random.seed(1)
+    worst = 2 * 10**18
+    points = []
+    for _ in range(400):
+        direction = [abs(random.gauss(0, 1)) for _ in range(4)]
+        points.append(tuple(int(x / math.hypot(*direction) * 1e18) for x in direction))
+    save("left", points[:200])
+    save("right", points[200:])
+    both, left, right = (sliced_volume(part, worst) for part in (points, points[:200], points[200:]))
+
+    lines = run(worst, "compare", "left", "right")
+    assert lines[0] == ["combined", "volume:", str(both)]
+    assert (lines[2][2], lines[2][4]) == (str(left), str(both - right))
+    assert (lines[3][2], lines[3][4]) == (str(right), str(both - left))
+    assert len(designs(lines)) == 400
+
+
+check_lattice()
+check_sphere()
