@@ -4,9 +4,11 @@
 // side is a better score. A function that takes `axes` looks at only that many leading sides, which
 // is how a cross-section is measured.
 import big { Integer }
+import ./cells
 
 pub const max_axes = 4
 
+pub type Axis = Int where 0 <= it < max_axes
 pub type Axes = Int where 0 <= it <= max_axes
 
 // With fewer than four measures, the spare sides are 1, which leaves every volume as it is.
@@ -20,13 +22,23 @@ pub fn Box.contains(self, other: Box, axes: Axes = max_axes) -> Bool {
 pub fn Box.beats(self, other: Box) -> Bool { @contains(other) and not other.contains(self) }
 
 pub fn Box.overlap(self, other: Box) -> Box {
+  claim every axis in 0..max_axes { result.sides[axis] == min(@sides[axis], other.sides[axis]) }
+
   [a, b, c, d] = @sides
   [w, x, y, z] = other.sides
   Box { sides: [min(a, w), min(b, x), min(c, y), min(d, z)] }
 }
 
 pub fn Box.volume(self, axes: Axes = max_axes) -> Integer {
+  claim result.value() == cells.count([self], axes)
+
   var product = Integer.from_int(1)
-  for axis in 0..axes { product = product.mul(Integer.from_i128(@sides[axis])) }
+  for axis in 0..axes {
+    invariant product.value() == cells.count([self], axis)
+
+    proof cells.one_box(self, axis)
+    product = product.mul(Integer.from_i128(@sides[axis]))
+  }
+
   product
 }
