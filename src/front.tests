@@ -1,8 +1,8 @@
-import ./grid { Point, count_cells, is_beaten, trials_of }
+import ./grid { Point, count_cells, trials_of }
 
 test "exactly the beaten results are discarded" (points: List<Point>) {
   trials = trials_of(points)
-  expect unbeaten(trials) == trials.filter(trial => not is_beaten(trial, trials))
+  expect unbeaten(trials) == trials.filter(trial => not grid.is_beaten(trial, trials))
   expect total_volume(trials).to_int() == count_cells(trials)
 }
 
