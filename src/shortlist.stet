@@ -1,8 +1,11 @@
 // Chooses a few results that stand for the whole batch.
+part proofs/shortlist
+
 import big { Integer }
 import ./batches { Trial }
-import ./boxes { Box }
-import ./front
+import ./boxes { Box, max_axes }
+import ./cells
+import ./front { cells_of, is_beaten, is_matched }
 import ./volume
 
 pub data Pick { trial: Trial, adds: Integer }
@@ -10,14 +13,45 @@ pub data Pick { trial: Trial, adds: Integer }
 // `bound` is what the trial added when it was last measured. Later picks can only lower that.
 data Candidate { trial: Trial, bound: Integer }
 
+spec fn picked(picks: [Pick]) -> [Box] { picks.map(pick => pick.trial.box) }
+
+spec fn gain(trial: Trial, chosen: [Box]) -> Int { cells.gain(trial.box, chosen, max_axes) }
+
+// The pick adds what it says, which is something, and no trial would add more.
+spec fn is_best(pick: Pick, chosen: [Box], trials: [Trial]) -> Bool {
+  pick.adds.value() == gain(pick.trial, chosen)
+    and pick.adds.value() > 0
+    and every trial in trials { gain(trial, chosen) <= pick.adds.value() }
+}
+
 // Picks up to `count` results, each time the one that adds the most to those before it.
 pub fn choose(trials: [Trial], count: Int) -> List<Pick> {
-  var candidates =
-    front.unbeaten(trials).map(trial => Candidate { trial, bound: trial.box.volume() })
+  require count >= 0
+  claim result.size <= count
+  claim every pick in result { trials.has(pick.trial) and not is_beaten(pick.trial, trials) }
+  claim every at, pick in result { is_best(pick, picked(result[..at]), trials) }
+  claim result.size == count or every trial in trials { gain(trial, picked(result)) <= 0 }
+
+  kept = front.unbeaten(trials)
+  var candidates = kept.map(trial => Candidate { trial, bound: trial.box.volume() })
   var picks = List<Pick>()
+  proof cells.nothing_is_empty(max_axes)
   while picks.size < count {
-    pick = next_pick(edit candidates, picks.map(each => each.trial.box)) else break
+    invariant picks.size <= count
+    invariant entrants(candidates) == kept
+    invariant are_bounded(candidates, picked(picks))
+    invariant every each in picks { kept.has(each.trial) }
+    invariant every at, each in picks { is_best(each, picked(picks[..at]), trials) }
+
+    chosen = picks.map(each => each.trial.box)
+    proof front_gains_most(trials, kept, chosen)
+    pick = next_pick(edit candidates, chosen) else break
+    prove is_best(pick, chosen, trials)
+    proof bounds_last(candidates, chosen, pick.trial.box)
+    prove picked(picks + [pick]) == chosen + [pick.trial.box]
+    spec earlier = picks
     picks.push(pick)
+    prove every at in 0..picks.size { picks[..at] == earlier[..at] }
   }
 
   picks
@@ -26,7 +60,19 @@ pub fn choose(trials: [Trial], count: Int) -> List<Pick> {
 // Returns none if no candidate adds anything. Only the leader is measured again: if it still meets
 // its bound, no other can do better.
 fn next_pick(edit candidates: List<Candidate>, chosen: [Box]) -> Pick? {
+  proved require are_bounded(candidates, chosen)
+  claim are_bounded(candidates, chosen)
+  claim entrants(candidates) == entrants(old candidates)
+  claim if result is some(pick) {
+    entrants(old candidates).has(pick.trial) and is_best(pick, chosen, entrants(old candidates))
+  } else {
+    every trial in entrants(old candidates) { gain(trial, chosen) <= 0 }
+  }
+
   loop {
+    invariant are_bounded(candidates, chosen)
+    invariant entrants(candidates) == entrants(old candidates)
+
     at = try find_leader(candidates)
     edit leader = candidates[at]
     if leader.bound.is_zero() { return none }
@@ -39,6 +85,12 @@ fn next_pick(edit candidates: List<Candidate>, chosen: [Box]) -> Pick? {
 
 // Finds the highest bound. A tie goes to the first, and so to the earlier row.
 fn find_leader(candidates: [Candidate]) -> Size? {
+  claim (result is none) == candidates.is_empty()
+  claim if result is some(at) {
+    at < candidates.size
+      and every other in candidates { other.bound.value() <= candidates[at].bound.value() }
+  }
+
   if candidates.is_empty() { return none }
   var leader: Size = 0
   for at, candidate in candidates {

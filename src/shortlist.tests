@@ -1,4 +1,4 @@
-import ./grid { Point, count_cells, is_beaten, trials_of }
+import ./grid { Point, count_cells, trials_of }
 
 // Measures every trial in every round, beaten or not.
 fn plain_shortlist(trials: [Trial], count: Int) -> List<Pick> {
@@ -22,7 +22,7 @@ test "the shortlist matches a plain greedy choice" (points: List<Point>, count: 
   trials = trials_of(points)
   picks = choose(trials, count)
   expect picks == plain_shortlist(trials, count)
-  expect not picks.any(pick => is_beaten(pick.trial, trials))
+  expect not picks.any(pick => grid.is_beaten(pick.trial, trials))
 }
 
 test "ties go to the earlier row, on a front that's full of them" {

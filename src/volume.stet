@@ -42,7 +42,9 @@ pub fn union(boxes: [Box], axes: Axes = max_axes) -> Integer {
 // Returns the volume that `box` covers and none of the others do.
 pub fn added(box: Box, others: [Box], axes: Axes = max_axes) -> Integer {
   claim result.value() == cells.gain(box, others, axes)
+  claim result.value() >= 0
 
+  proof cells.grows(others, others + [box], axes)
   proof cells.inclusion_exclusion(box, others, axes)
   overlaps = others.map(other => other.overlap(box))
   box.volume(axes).sub(union(overlaps, axes))

@@ -146,3 +146,13 @@ pub proof fn sweep_step(box: Box, earlier: [Box], bases: [Box], up: Axis) {
   same_cover(earlier + [box], bases + [box], up)
   if bases.any(base => base.contains(box, up)) { same_cover(bases + [box], bases, up) }
 }
+
+// A box can only gain less once there's another box to share with.
+pub proof fn gains_diminish(box: Box, others: [Box], another: Box, axes: Axes) {
+  claim gain(box, others + [another], axes) <= gain(box, others, axes)
+
+  inclusion_exclusion(box, others, axes)
+  inclusion_exclusion(box, others + [another], axes)
+  prove overlaps(box, others + [another]) == overlaps(box, others) + [another.overlap(box)]
+  grows(overlaps(box, others), overlaps(box, others + [another]), axes)
+}
