@@ -2,7 +2,9 @@
 import big { Integer }
 import parallel
 import ./batches { Batch, Trial, boxes_of }
-import ./front
+import ./boxes { max_axes }
+import ./cells
+import ./front { cells_of, is_beaten, is_matched, matching_covers_as_much }
 import ./volume
 
 // `adds` is what the trial, by itself, would add to the other batches.
@@ -13,12 +15,18 @@ pub data Standing { volume: Integer, alone: Integer, offers: List<Offer> }
 
 pub fn pooled(batches: [Batch]) -> List<Trial> { batches.flat_map(batch => batch.trials) }
 
-// Compares one batch with all of the others together.
-pub fn standing(batches: [Batch], at: Size) -> Standing {
-  require at < batches.size
+// Returns the trials of every batch but the one at `ours`.
+pub fn rivals_of(batches: [Batch], ours: Size) -> List<Trial> {
+  require ours < batches.size
 
-  ours = batches[at].trials
-  rivals = front.unbeaten(pooled(batches[..at]) + pooled(batches[at + 1..]))
+  pooled(batches[..ours]) + pooled(batches[ours + 1..])
+}
+
+pub fn standing(ours: [Trial], rivals: [Trial]) -> Standing {
+  claim result.volume.value() == cells_of(ours)
+  claim result.alone.value() == cells_of(rivals + ours) - cells_of(rivals)
+  claim are_the_offers(result.offers, ours, rivals)
+
   Standing {
     volume: front.total_volume(ours),
     alone: front.total_volume(rivals + ours).sub(front.total_volume(rivals)),
@@ -26,9 +34,52 @@ pub fn standing(batches: [Batch], at: Size) -> Standing {
   }
 }
 
+spec fn is_ours_alone(trial: Trial, ours: [Trial], rivals: [Trial]) -> Bool {
+  ours.has(trial) and not is_beaten(trial, ours) and not is_matched(trial, rivals)
+}
+
+spec fn are_the_offers(offers: [Offer], ours: [Trial], rivals: [Trial]) -> Bool {
+  (every offer in offers {
+    is_ours_alone(offer.trial, ours, rivals)
+      and offer.adds.value() == cells_of(rivals + [offer.trial]) - cells_of(rivals)
+  })
+    and every trial in ours {
+      if is_ours_alone(trial, ours, rivals) {
+        any offer in offers { offer.trial == trial }
+      }
+    }
+}
+
 fn offered_alone(ours: [Trial], rivals: [Trial]) -> List<Offer> {
-  rival_boxes = boxes_of(rivals)
-  unmatched =
-    front.unbeaten(ours).filter(trial => not rivals.any(rival => rival.box.contains(trial.box)))
+  claim are_the_offers(result, ours, rivals)
+
+  best_rivals = front.unbeaten(rivals)
+  unmatched = front.unbeaten(ours)
+    .filter(trial => not best_rivals.any(rival => rival.box.contains(trial.box)))
+  prove every trial in unmatched { is_ours_alone(trial, ours, rivals) }
+  prove every trial in ours {
+    if is_ours_alone(trial, ours, rivals) { unmatched.has(trial) }
+  }
+
+  rival_boxes = boxes_of(best_rivals)
+  prove every trial in unmatched {
+    cells.gain(trial.box, rival_boxes, max_axes) == cells_of(rivals + [trial]) - cells_of(rivals)
+  } by {
+    only_the_best_rivals_matter(trial, best_rivals, rivals)
+  }
+
   parallel.map(unmatched, trial => Offer { trial, adds: volume.added(trial.box, rival_boxes) })
+}
+
+proof fn only_the_best_rivals_matter(trial: Trial, best: [Trial], rivals: [Trial]) {
+  require every rival in best { rivals.has(rival) }
+  require every rival in rivals { is_matched(rival, best) }
+  claim cells.gain(trial.box, best.map(rival => rival.box), max_axes)
+    == cells_of(rivals + [trial]) - cells_of(rivals)
+
+  matching_covers_as_much(best, rivals)
+  matching_covers_as_much(rivals, best)
+  matching_covers_as_much(best + [trial], rivals + [trial])
+  matching_covers_as_much(rivals + [trial], best + [trial])
+  prove (best + [trial]).map(each => each.box) == best.map(each => each.box) + [trial.box]
 }

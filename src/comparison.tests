@@ -1,4 +1,4 @@
-import ./grid { Point, count_cells, is_beaten, is_no_worse, trials_of }
+import ./grid { Point, count_cells, is_no_worse, trials_of }
 
 test "a batch's standing matches a count of cells" (
   a: List<Point>,
@@ -13,12 +13,12 @@ test "a batch's standing matches a count of cells" (
 
   var offers = List<Offer>()
   for trial in ours {
-    if is_beaten(trial, ours) or rivals.any(rival => is_no_worse(rival, trial)) { continue }
+    if grid.is_beaten(trial, ours) or rivals.any(rival => is_no_worse(rival, trial)) { continue }
     adds = count_cells(rivals + [trial]) - count_cells(rivals)
     offers.push(Offer { trial, adds: Integer.from_int(adds) })
   }
 
-  expect standing(all, at) == Standing {
+  expect standing(ours, rivals_of(all, at)) == Standing {
     volume: Integer.from_int(count_cells(ours)),
     alone: Integer.from_int(count_cells(ours + rivals) - count_cells(rivals)),
     offers,
@@ -27,6 +27,6 @@ test "a batch's standing matches a count of cells" (
 
 test "a batch offers nothing over a copy of itself" (points: List<Point>) {
   batch = Batch { trials: trials_of(points), rejects: [] }
-  found = standing([batch, batch], each(0, 1))
+  found = standing(batch.trials, rivals_of([batch, batch], each(0, 1)))
   expect found.alone.is_zero() and found.offers.is_empty()
 }

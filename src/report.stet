@@ -89,7 +89,7 @@ pub fn compare(names: [Text], batches: [Batch], measures: Measures) -> Text {
 
   var offers = List<Text>()
   for at, name in names {
-    standing = comparison.standing(batches, at)
+    standing = comparison.standing(batches[at].trials, comparison.rivals_of(batches, at))
     overview.rows.push([
       name,
       "{batches[at].size()}",
