@@ -5,6 +5,10 @@ pub type Better = lower | higher
 pub data Measure { name: Text, worst: Int, better: Better = :lower }
 pub type Measures = List<Measure> where 2 <= it.size <= max_axes
 
+spec fn is_no_worse(measure: Measure, score: Int, other: Int) -> Bool {
+  if measure.better is :lower { score <= other } else { score >= other }
+}
+
 // Returns how far a score is from the worst acceptable one, or none if it's worse than that.
 pub fn Measure.margin(self, score: Int) -> u64? {
   u64.of(match @better {
@@ -13,13 +17,32 @@ pub fn Measure.margin(self, score: Int) -> u64? {
   })
 }
 
+spec fn distance(a: Int, b: Int) -> Int { max(a - b, b - a) }
+
 // Returns none if any score is unacceptable.
 pub fn box_of(measures: Measures, scores: [Int]) -> Box? {
   require scores.size == measures.size
+  claim (result is not none)
+    == every axis, measure in measures { is_no_worse(measure, scores[axis], measure.worst) }
+  claim if result is some(box) {
+    every axis in 0..max_axes {
+      box.sides[axis]
+        == if axis < measures.size { distance(scores[axis], measures[axis].worst) } else { 1 }
+    }
+  }
 
   var sides = [u64(1); max_axes]
   for axis, measure in measures { sides[axis] = try measure.margin(scores[axis]) }
   Box { sides }
+}
+
+// The other modules compare boxes. This says what that means for the scores.
+pub proof fn boxes_compare_as_scores_do(measures: Measures, a: [Int], b: [Int]) {
+  require a.size == measures.size, b.size == measures.size
+  claim if box_of(measures, a) is some(box_a) and box_of(measures, b) is some(box_b) {
+    is_as_good = every axis, measure in measures { is_no_worse(measure, a[axis], b[axis]) }
+    box_a.contains(box_b) == is_as_good and box_a.beats(box_b) == (is_as_good and a != b)
+  }
 }
 
 pub type BadMeasures = malformed(Text) | repeated(Text) | wrong_count(Int) | unknown(Text)
