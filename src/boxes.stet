@@ -34,8 +34,6 @@ pub fn Box.volume(self, axes: Axes = max_axes) -> Integer {
 
   var product = Integer.from_int(1)
   for axis in 0..axes {
-    invariant product.value() == cells.count([self], axis)
-
     proof cells.one_box(self, axis)
     product = product.mul(Integer.from_i128(@sides[axis]))
   }

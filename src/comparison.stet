@@ -81,5 +81,4 @@ proof fn only_the_best_rivals_matter(trial: Trial, best: [Trial], rivals: [Trial
   matching_covers_as_much(rivals, best)
   matching_covers_as_much(best + [trial], rivals + [trial])
   matching_covers_as_much(rivals + [trial], best + [trial])
-  prove (best + [trial]).map(each => each.box) == best.map(each => each.box) + [trial.box]
 }

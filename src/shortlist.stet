@@ -35,23 +35,16 @@ pub fn choose(trials: [Trial], count: Int) -> List<Pick> {
   kept = front.unbeaten(trials)
   var candidates = kept.map(trial => Candidate { trial, bound: trial.box.volume() })
   var picks = List<Pick>()
-  proof cells.nothing_is_empty(max_axes)
   while picks.size < count {
-    invariant picks.size <= count
     invariant entrants(candidates) == kept
     invariant are_bounded(candidates, picked(picks))
-    invariant every each in picks { kept.has(each.trial) }
-    invariant every at, each in picks { is_best(each, picked(picks[..at]), trials) }
 
     chosen = picks.map(each => each.trial.box)
     proof front_gains_most(trials, kept, chosen)
     pick = next_pick(edit candidates, chosen) else break
-    prove is_best(pick, chosen, trials)
     proof bounds_last(candidates, chosen, pick.trial.box)
     prove picked(picks + [pick]) == chosen + [pick.trial.box]
-    spec earlier = picks
     picks.push(pick)
-    prove every at in 0..picks.size { picks[..at] == earlier[..at] }
   }
 
   picks
@@ -70,9 +63,6 @@ fn next_pick(edit candidates: List<Candidate>, chosen: [Box]) -> Pick? {
   }
 
   loop {
-    invariant are_bounded(candidates, chosen)
-    invariant entrants(candidates) == entrants(old candidates)
-
     at = try find_leader(candidates)
     edit leader = candidates[at]
     if leader.bound.is_zero() { return none }

@@ -22,18 +22,18 @@ pub fn union(boxes: [Box], axes: Axes = max_axes) -> Integer {
   var total = Integer.from_int(0), bases = List<Box>()
   for at, box in tallest_first {
     invariant total.value() == cells.count(tallest_first[..at], axes)
+
+    // Seen from above, the bases cover just what the earlier boxes do.
     invariant are_within(bases, tallest_first[..at], up)
-    invariant are_within(tallest_first[..at], bases, up)
+      and are_within(tallest_first[..at], bases, up)
 
     spec earlier = tallest_first[..at]
-    prove tallest_first[..at + 1] == earlier + [box]
     proof cells.sweep_step(box, earlier, bases, up)
     if bases.any(base => base.contains(box, up)) { continue }
     total = total.add(added(box, bases, up).mul(Integer.from_i128(box.sides[up])))
     spec all_bases = bases + [box]
     add_base(edit bases, box, up)
     proof cells.nested(earlier + [box], all_bases, bases, up)
-    proof cells.nested(bases, all_bases, earlier + [box], up)
   }
 
   total

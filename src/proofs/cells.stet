@@ -2,33 +2,14 @@
 // and one for its layers, by induction on their number.
 part of cells
 
-pub proof fn nothing_is_empty(axes: Axes) {
-  decreases (axes, 0)
-  claim count([], axes) == 0
-
-  if axes > 0 { nothing_is_empty_by_layer(axes - 1, longest_side) }
-}
-
-proof fn nothing_is_empty_by_layer(up: Axis, top: Int) {
-  decreases (up, top)
-  claim count_layers([], up, top) == 0
-
-  if top > 0 {
-    nothing_is_empty_by_layer(up, top - 1)
-    nothing_is_empty(up)
-  }
-}
+pub proof fn nothing_is_empty(axes: Axes) { claim count([], axes) == 0 }
 
 pub proof fn grows(inner: [Box], outer: [Box], axes: Axes) {
   require are_within(inner, outer, axes)
   decreases (axes, 0)
   claim count(inner, axes) <= count(outer, axes)
 
-  if axes > 0 {
-    grows_by_layer(inner, outer, axes - 1, longest_side)
-  } else if inner.size > 0 {
-    prove any large in outer { large.contains(inner[0], axes) }
-  }
+  if axes > 0 { grows_by_layer(inner, outer, axes - 1, longest_side) }
 }
 
 proof fn grows_by_layer(inner: [Box], outer: [Box], up: Axis, top: Int) {
@@ -52,7 +33,7 @@ pub proof fn same_cover(a: [Box], b: [Box], axes: Axes) {
   claim count(a, axes) == count(b, axes)
 
   grows(a, b, axes)
-  grows(b, a, axes)
+  grows(b, a, axes)  // Neither count is more than the other.
 }
 
 // A box that's no taller than the others gains the same in each of its layers.
@@ -71,12 +52,7 @@ proof fn prism_by_layer(box: Box, others: [Box], up: Axis, top: Int) {
 
   if top > 0 {
     prism_by_layer(box, others, up, top - 1)
-    if top <= box.sides[up] {
-      prove reaching(others, up, top) == others
-      prove reaching(others + [box], up, top) == others + [box]
-    } else {
-      prove reaching(others + [box], up, top) == reaching(others, up, top)
-    }
+    if top <= box.sides[up] { prove reaching(others, up, top) == others }
   }
 }
 
@@ -85,7 +61,6 @@ pub proof fn one_box(box: Box, up: Axis) {
 
   prism(box, [], up)
   nothing_is_empty(up)
-  nothing_is_empty(up + 1)
 }
 
 pub spec fn overlaps(box: Box, others: [Box]) -> [Box] { others.map(other => other.overlap(box)) }
@@ -108,14 +83,9 @@ proof fn inclusion_exclusion_by_layer(box: Box, others: [Box], up: Axis, top: In
   if top > 0 {
     inclusion_exclusion_by_layer(box, others, up, top - 1)
     overlaps_reaching(box, others, up, top)
-    if top <= box.sides[up] {
-      prove reaching([box], up, top) == [box]
-      prove reaching(others + [box], up, top) == reaching(others, up, top) + [box]
-      inclusion_exclusion(box, reaching(others, up, top), up)
-    } else {
-      prove reaching([box], up, top) == []
-      prove reaching(others + [box], up, top) == reaching(others, up, top)
-    }
+
+    // In a layer that the box reaches, this is the same rule with one axis fewer.
+    if top <= box.sides[up] { inclusion_exclusion(box, reaching(others, up, top), up) }
   }
 }
 
@@ -142,7 +112,6 @@ pub proof fn sweep_step(box: Box, earlier: [Box], bases: [Box], up: Axis) {
   claim are_within(earlier + [box], bases + [box], up)
 
   prism(box, earlier, up)
-  same_cover(earlier, bases, up)
   same_cover(earlier + [box], bases + [box], up)
   if bases.any(base => base.contains(box, up)) { same_cover(bases + [box], bases, up) }
 }
@@ -152,7 +121,8 @@ pub proof fn gains_diminish(box: Box, others: [Box], another: Box, axes: Axes) {
   claim gain(box, others + [another], axes) <= gain(box, others, axes)
 
   inclusion_exclusion(box, others, axes)
+
+  // The two gains differ only in their overlaps.
   inclusion_exclusion(box, others + [another], axes)
-  prove overlaps(box, others + [another]) == overlaps(box, others) + [another.overlap(box)]
   grows(overlaps(box, others), overlaps(box, others + [another]), axes)
 }

@@ -21,6 +21,5 @@ proof fn unique_is_lost(trials: [Trial], at: Int) {
   boxes = trials.map(trial => trial.box)
   others = boxes[..at] + boxes[at + 1..]
   prove others == trials.without(at).map(trial => trial.box)
-  prove is_permutation(others + [boxes[at]], boxes)
   cells.same_cover(others + [boxes[at]], boxes, max_axes)
 }
