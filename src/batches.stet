@@ -1,5 +1,6 @@
 // Reads a batch of trial results from CSV.
 import csv
+import system
 import ./boxes { Box }
 import ./measures { Measures, box_of }
 
@@ -15,11 +16,15 @@ pub data Batch { trials: List<Trial>, rejects: List<Reject> }
 
 pub fn Batch.size(self) -> Int { @trials.size + @rejects.size }
 
-pub type BadBatch = missing_column(Text) | bad_score(line: Int, column: Text, cell: Text)
+pub type BadBatch =
+  | bad_csv(csv.ParseError)
+  | missing_column(Text)
+  | bad_score(line: Int, column: Text, cell: Text)
 
 pub BadBatch is Shown {
   fn text(self) -> LogLine {
     match self {
+      :bad_csv(e) => "line {e.line}: {system.unquoted_line(e.kind.message().text())}"
       :missing_column(name) => "the header has no column named {name}"
       :bad_score(line, column, cell) =>
         "line {line}: {column} must be a 64-bit whole number, but is {cell}"
@@ -30,7 +35,7 @@ pub BadBatch is Shown {
 data Row { line: Int, label: Text, scores: List<Int> }
 
 pub fn parse(text: Str, measures: Measures) -> Batch {
-  rows = read_rows(text, measures)
+  rows = read_rows(text, measures) catch csv.ParseError(e) { fail BadBatch.bad_csv(e) }
   var label_counts = Map<Text, Int>()
   for row in rows { label_counts.increment(row.label) }
 

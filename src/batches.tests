@@ -23,11 +23,18 @@ test "line numbers stand in for names that are missing or shared" {
 }
 
 test "a batch with a mistake is refused" {
-  expect batch_of("") fails BadBatch(:missing_column("delay"))
-  expect batch_of("name,delay\na,1\n") fails BadBatch(:missing_column("cost"))
-  expect batch_of("delay,cost\n1\n") fails csv.ParseError { line: 2, kind: :wrong_cell_count }
-  expect batch_of("delay,cost, cost\n") fails csv.ParseError { kind: :duplicate_column, .. }
+  expect batch_of("") fails :missing_column("delay")
+  expect batch_of("name,delay\na,1\n") fails :missing_column("cost")
+  expect batch_of("delay,cost\n1\n") fails :bad_csv(csv.ParseError {
+    line: 2,
+    kind: :wrong_cell_count,
+  })
+
+  expect batch_of("delay,cost, cost\n") fails :bad_csv(csv.ParseError {
+    kind: :duplicate_column,
+    ..,
+  })
 
   cell = each("", "1.5", "1e3", "many", "9223372036854775808")
-  expect batch_of("delay,cost\n1,2\n3,{cell}\n") fails BadBatch(:bad_score(3, "cost", _))
+  expect batch_of("delay,cost\n1,2\n3,{cell}\n") fails :bad_score(3, "cost", _)
 }

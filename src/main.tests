@@ -108,6 +108,8 @@ test "bad input exits with 1, and says where it is" with scenarios {
       == refused(1, "first: the header has no column named a")
     expect run_command("volume - -w a=1,b=1", "a,b\n1,2.5\n")
       == refused(1, "-: line 2: b must be a 64-bit whole number, but is 2.5")
+    expect run_command("volume - -w a=1,b=1", "a,b\n1\n")
+      == refused(1, "-: line 2: a row has a different number of cells than the header")
     expect run_command("volume - -w a=1,b=1", [0xff]) == refused(1, "-: the text isn't UTF-8")
   })
 }
