@@ -16,3 +16,20 @@
 5. The shortlist never contains a result that another result beats.
 6. Each pick on the shortlist adds at least as much volume as any other result would have.
 7. A batch is credited with a tradeoff of its own only if no other batch matches or beats it.
+
+## Other rules
+- A result that's worse than the worst acceptable point on any measure is left out of every volume,
+  and isn't an error. `volume` lists it as unacceptable.
+- A score that equals the worst is acceptable, but its box has no volume, so it's never shortlisted.
+- Results with the same scores are all kept, and each has a unique volume of 0. At most one of them
+  is shortlisted.
+- Tables follow the order of the file, apart from the shortlist, where a tie goes to the earlier row.
+  A table with no rows is left out.
+- A result is called `line N` if its name is blank or the first column is a measure. Results that
+  share a name get `(line N)` after it.
+- Column names are matched by case, in any order, and spaces around names and cells are ignored.
+  A measure's name can't contain a comma.
+- One bad score, row of the wrong length or repeated column name refuses the whole run. A file with
+  only a header is an empty batch.
+- Shares are rounded to 0.1%, but show as `<0.1%` or `>99.9%` rather than round to nothing or
+  everything. A share of no volume is `-`.
