@@ -26,10 +26,14 @@ pub fn unbeaten(trials: [Trial]) -> List<Trial> {
   claim every trial in result { trials.has(trial) and not is_beaten(trial, trials) }
   claim every trial in trials { result.has(trial) or is_beaten(trial, result) }
 
+  // A trial that was kept twice would seem to contribute nothing.
+  claim every trial in result { result.count_of(trial) == trials.count_of(trial) }
+
   var kept = List<Trial>()
   for at, trial in trials {
     invariant every each in kept { trials[..at].has(each) and not is_beaten(each, trials[..at]) }
     invariant every each in trials[..at] { kept.has(each) or is_beaten(each, kept) }
+    invariant every each in kept { kept.count_of(each) == trials[..at].count_of(each) }
 
     if kept.any(other => other.box.beats(trial.box)) { continue }
     kept.retain(other => not trial.box.beats(other.box))
