@@ -1,5 +1,6 @@
 // These tests run the real main on a simulated machine.
-import server/scenarios { CommandResult, run_command, start_command }
+import server/scenarios { CommandResult, run_command, start_command, write_file }
+import ./model { Study }
 
 // From a worst point of 10 and 10, the first three are boxes of 8 by 2, 5 by 5 and 2 by 9.
 const first = """
@@ -143,4 +144,20 @@ test "damaged input is either refused or measured" (position: u16, new_byte: u8?
   chosen = measures.parse(["delay=10,cost=10"], [])
   batch = batches.parse(input.utf8_lossy(), chosen) catch _ { return }
   expect report.volume(batch, chosen).starts_with("volume: ")
+}
+
+// Runs a command on all of a study's batches, and compares all that it prints with the model.
+fn expect_report(study: Study, command: Str, expected: Str) {
+  with_tool(() => {
+    for sheet in study.sheets { write_file(sheet.name, study.csv(sheet)) }
+    files = study.sheets.map(sheet => sheet.name).join(" ")
+    run = run_command("{command} {files} {study.options()}")
+    expect CommandResult { ..run, stdout: model.unpadded(run.stdout) }
+      == CommandResult { stdout: expected }
+  })
+}
+
+test "volume prints what the model does" (seed: u32) with scenarios {
+  study = model.study(seed, each(2..=4))
+  expect_report(study, "volume", study.volume_report())
 }
