@@ -161,3 +161,14 @@ test "volume prints what the model does" (seed: u32) with scenarios {
   study = model.study(seed, each(2..=4))
   expect_report(study, "volume", study.volume_report())
 }
+
+test "shortlist prints what the model does" (seed: u32) with scenarios {
+  study = model.study(seed, each(2..=4))
+  (command, count) = each(("shortlist -n 2", 2), ("shortlist", 5), ("shortlist --count 99", 99))
+  expect_report(study, command, study.shortlist_report(count))
+}
+
+test "compare prints what the model does" (seed: u32) with scenarios {
+  study = model.study(seed, each(2..=4), sheet_count: each(2..=4))
+  expect_report(study, "compare", study.compare_report())
+}

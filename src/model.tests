@@ -156,3 +156,43 @@ pub fn Study.volume_report(self) -> Text {
     + @listing("beaten", "by", beaten_rows)
     + @listing("unacceptable", "on", reject_rows)
 }
+
+pub fn Study.shortlist_report(self, count: Int) -> Text {
+  designs = @sheets[0].designs
+  total = @volume(designs)
+  var picks = List<Design>(), rows = List<Text>()
+  while picks.size < count and @volume(picks) < total {
+    var best = designs[0]
+    for design in designs {
+      if @volume(picks + [design]) > @volume(picks + [best]) { best = design }
+    }
+
+    covered = @volume(picks + [best])
+    adds = covered - @volume(picks)
+    rows.push(@row(best, "{adds.with_commas()} {covered.with_commas()} {share(covered, total)}"))
+    picks.push(best)
+  }
+
+  "shortlist: {picks.size} of {designs.size.with_noun("result", "results")}\n"
+    + "volume: {@volume(picks).with_commas()} of {total.with_commas()}\n"
+    + @listing("pick", "adds covered share", rows)
+}
+
+pub fn Study.compare_report(self) -> Text {
+  combined = @volume(@sheets.flat_map(sheet => sheet.designs))
+  var overview = "batch results volume share alone\n", offers = ""
+  for sheet in @sheets {
+    rivals = @sheets.filter(other => other.name != sheet.name).flat_map(other => other.designs)
+    volume = @volume(sheet.designs)
+    alone = combined - @volume(rivals)
+    overview.add("{sheet.name} {sheet.designs.size} {volume.with_commas()} ")
+    overview.add("{share(volume, combined)} {alone.with_commas()}\n")
+
+    rows = sheet.kept()
+      .filter(design => not rivals.any(rival => rival.matches(design)))
+      .map(design => @row(design, (@volume(rivals + [design]) - @volume(rivals)).with_commas()))
+    offers.add(@listing("only in {sheet.name}", "adds", rows))
+  }
+
+  "combined volume: {combined.with_commas()}\n\n{overview}{offers}"
+}
