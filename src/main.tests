@@ -74,6 +74,47 @@ test "compare lists what each batch offers alone" with scenarios {
   })
 }
 
+test "the shortlist has five picks by default, and a tie goes to the earlier row" with scenarios {
+  with_tool(() => {
+    input = "name,x,y\na,6,1\nb,5,2\nc,4,3\nd,3,4\ne,2,5\nf,1,6\n"
+    expect run_command("shortlist - -w x=0,y=0 --maximize x,y", input) == printed("""
+      shortlist: 5 of 6 results
+      volume: 20 of 21
+
+      pick  x  y  adds  covered  share
+      c     4  3    12       12  57.1%
+      e     2  5     4       16  76.2%
+      a     6  1     2       18  85.7%
+      b     5  2     1       19  90.5%
+      d     3  4     1       20  95.2%
+      """)
+  })
+}
+
+test "a batch is compared with all of the others, and not just its neighbors" with scenarios {
+  with_tool(() => {
+    write_file("middle", "design,delay,cost\nquick,0,9\n")
+    write_file("last", "design,delay,cost\nfaster,1,8\nsame,8,1\n")
+    expect run_command("compare first middle last --worst delay=10,cost=10") == printed("""
+      combined volume: 42
+
+      batch   results  volume  share  alone
+      first         5      39  92.9%      9
+      middle        1      10  23.8%      1
+      last          2      32  76.2%      1
+
+      only in first  delay  cost  adds
+      even               5     5     9
+
+      only in middle  delay  cost  adds
+      quick               0     9     1
+
+      only in last  delay  cost  adds
+      faster            1     8     1
+      """)
+  })
+}
+
 test "a measure can be maximized" with scenarios {
   with_tool(() => {
     input = "name,rate,cost\na,9,4\nb,8,4\nc,1,11\n"
@@ -115,10 +156,27 @@ test "bad input exits with 1, and says where it is" with scenarios {
   })
 }
 
+test "one bad batch refuses the whole comparison" with scenarios {
+  with_tool(() => {
+    write_file("bad", "delay,cost\n1,2\n3,\n")
+    files = each("bad first first", "first bad first", "first first bad")
+    expect run_command("compare {files} -w delay=10,cost=10")
+      == refused(1, `bad: line 3: cost must be a 64-bit whole number, but is ""`)
+  })
+}
+
 test "a bad command line exits with 2" with scenarios {
   with_tool(() => {
     expect run_command("volume first")
       == refused(2, "--worst needs two to four measures, but has 0 (see --help)")
+    expect run_command("volume first -w delay=10,cost") == refused(
+      2,
+      "--worst needs NAME=N, where N is a 64-bit whole number, but has cost (see --help)",
+    )
+    expect run_command("volume first -w cost=10 -w cost=9")
+      == refused(2, "--worst names cost twice (see --help)")
+    expect run_command("volume first -w delay=10,cost=10 --maximize Cost")
+      == refused(2, "--maximize names Cost, which isn't in --worst (see --help)")
     expect run_command("shortlist first -w delay=10,cost=10 -n 0").exit_code == 2
     expect run_command("compare first -w delay=10,cost=10")
       == refused(2, "FILES: must name at least two batches (see --help)")

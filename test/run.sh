@@ -32,5 +32,14 @@ expect_text err 'no such file or folder'
 expect_exit 2 "$PROGRAM" volume widest --worst a=1
 expect_text err 'two to four measures'
 
+# Every write to this device fails, as on a full disk. A short report is only written at the end,
+# and a long one partway through.
+to_full_disk() { "$@" > /dev/full; }
+{ echo a,b; seq -f '%g,0' 20000; } > long
+for batch in widest long; do
+  expect_exit 3 to_full_disk "$PROGRAM" volume "$batch" --worst a=1,b=1
+  expect_text err 'tradeoffs: the output is incomplete'
+done
+
 expect_exit 0 "$PROGRAM" --help
 expect_text out usage
