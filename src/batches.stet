@@ -2,7 +2,7 @@
 import csv
 import system
 import ./boxes { Box }
-import ./measures { Measures, box_of }
+import ./measures { Measures, box_of, is_acceptable }
 
 // Scores are in the order of the measures.
 pub data Trial { name: Text, scores: List<Int>, box: Box }
@@ -34,13 +34,36 @@ pub BadBatch is Shown {
 
 data Row { line: Int, label: Text, scores: List<Int> }
 
+// Each row of scores is one trial or one reject, in order, and a trial has the box of its scores.
+spec fn is_batch_of(batch: Batch, rows: [List<Int>], measures: Measures) -> Bool {
+  batch.trials.map(trial => trial.scores) == rows.filter(row => is_acceptable(measures, row))
+    and batch.rejects.map(reject => reject.scores)
+      == rows.filter(row => not is_acceptable(measures, row))
+    and batch.trials.size + batch.rejects.size == rows.size
+    and every trial in batch.trials {
+      trial.scores.size == measures.size and box_of(measures, trial.scores) == trial.box
+    }
+}
+
 pub fn parse(text: Str, measures: Measures) -> Batch {
+  claim if read_rows(text, measures) returns rows {
+    succeeds and is_batch_of(result, rows.map(row => row.scores), measures)
+  }
+
   rows = read_rows(text, measures) catch csv.ParseError(e) { fail BadBatch.bad_csv(e) }
+  batch_of_rows(rows, measures)
+}
+
+fn batch_of_rows(rows: [Row], measures: Measures) -> Batch {
+  claim is_batch_of(result, rows.map(row => row.scores), measures)
+
   var label_counts = Map<Text, Int>()
   for row in rows { label_counts.increment(row.label) }
 
   var batch = Batch { trials: [], rejects: [] }
-  for row in rows {
+  for at, row in rows {
+    invariant is_batch_of(batch, rows[..at].map(each => each.scores), measures)
+
     name = row.name(is_label_shared: label_counts[row.label] > 1)
     if box_of(measures, row.scores) is some(box) {
       batch.trials.push(Trial { name, scores: row.scores, box })

@@ -19,11 +19,15 @@ pub fn Measure.margin(self, score: Int) -> u64? {
 
 spec fn distance(a: Int, b: Int) -> Int { max(a - b, b - a) }
 
+pub spec fn is_acceptable(measures: Measures, scores: [Int]) -> Bool {
+  scores.size == measures.size
+    and every axis, measure in measures { is_no_worse(measure, scores[axis], measure.worst) }
+}
+
 // Returns none if any score is unacceptable.
 pub fn box_of(measures: Measures, scores: [Int]) -> Box? {
   require scores.size == measures.size
-  claim (result is not none)
-    == every axis, measure in measures { is_no_worse(measure, scores[axis], measure.worst) }
+  claim (result is not none) == is_acceptable(measures, scores)
   claim if result is some(box) {
     every axis in 0..max_axes {
       box.sides[axis]
