@@ -34,6 +34,31 @@ pub BadBatch is Shown {
 
 data Row { line: Int, label: Text, scores: List<Int> }
 
+// The cells of each row, as the CSV library defines them. The header is first.
+spec fn records_in(text: Str) -> List<List<List<u8>>> {
+  csv.table_of(csv.without_bom(text, true), ',')
+}
+
+// Each score is the number in the column that's headed by its measure's name.
+spec fn are_scores_in(
+  scores: [Int],
+  record: [List<u8>],
+  header: [List<u8>],
+  measures: Measures,
+) -> Bool {
+  scores.size == measures.size and record.size == header.size and every axis, measure in measures {
+    any column, heading in header {
+      heading.trim() == measure.name and parsed_int(record[column].trim()) == scores[axis]
+    }
+  }
+}
+
+spec fn are_rows_in(rows: [Row], records: [List<List<u8>>], measures: Measures) -> Bool {
+  records.size == rows.size + 1 and every at, row in rows {
+    are_scores_in(row.scores, records[at + 1], records[0], measures)
+  }
+}
+
 // Each row of scores is one trial or one reject, in order, and a trial has the box of its scores.
 spec fn is_batch_of(batch: Batch, rows: [List<Int>], measures: Measures) -> Bool {
   batch.trials.map(trial => trial.scores) == rows.filter(row => is_acceptable(measures, row))
@@ -46,8 +71,10 @@ spec fn is_batch_of(batch: Batch, rows: [List<Int>], measures: Measures) -> Bool
 }
 
 pub fn parse(text: Str, measures: Measures) -> Batch {
-  claim if read_rows(text, measures) returns rows {
-    succeeds and is_batch_of(result, rows.map(row => row.scores), measures)
+  claim if succeeds {
+    read_rows(text, measures) returns rows
+      and are_rows_in(rows, records_in(text), measures)
+      and is_batch_of(result, rows.map(row => row.scores), measures)
   }
 
   rows = read_rows(text, measures) catch csv.ParseError(e) { fail BadBatch.bad_csv(e) }
@@ -81,14 +108,38 @@ fn Row.name(self, is_label_shared: Bool) -> Text {
 }
 
 fn read_rows(text: Str, measures: Measures) -> List<Row> {
+  claim if succeeds { are_rows_in(result, records_in(text), measures) }
+
+  spec records = records_in(text)
   var reader = csv.named_reader(text, ',')
+  proof csv.table_splits_at_first_record(reader.names, csv.without_bom(text, true), ',')
+  spec unread = reader.remaining()
+  spec headings = reader.names
   reader.rename_columns(name => name.trim())
+  prove reader.remaining() == unread
+  prove reader.names.size == headings.size
+  prove every at, name in reader.names { name == headings[at].trim() }
   columns = measures.map(measure => {
     reader.names.find(measure.name) else fail BadBatch.missing_column(measure.name)
   })
 
   var rows = List<Row>()
+  prove records.size > 0 and records[0].size == reader.names.size
+  prove columns.size == measures.size
+  prove every axis, column in columns {
+    0 <= column < records[0].size and records[0][column].trim() == measures[axis].name
+  }
+
   while reader.next() {
+    invariant reader.separator_byte() == ','
+      and not reader.is_exact()
+      and reader.names.size == records[0].size
+    invariant rows.size < records.size
+      and csv.table_of(reader.remaining(), ',') == records[rows.size + 1..]
+    invariant every at, row in rows {
+      are_scores_in(row.scores, records[at + 1], records[0], measures)
+    }
+
     scores = columns.map(column => {
       cell = reader.row[column].trim()
       cell.to_int() else fail BadBatch.bad_score(reader.line, reader.names[column], cell)
