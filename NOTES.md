@@ -25,6 +25,7 @@
   is shortlisted.
 - Tables follow the order of the file, apart from the shortlist, where a tie goes to the earlier row.
   A table with no rows is left out.
+- The `by` column names the first kept result that beats that row.
 - A result is called `line N` if its name is blank or the first column is a measure. Results that
   share a name get `(line N)` after it.
 - Column names are matched by case, in any order, and spaces around names and cells are ignored.

@@ -21,8 +21,13 @@ pub spec fn cells_of(trials: [Trial]) -> Int {
   cells.count(trials.map(trial => trial.box), max_axes)
 }
 
+pub spec fn front_of(trials: [Trial]) -> [Trial] {
+  trials.filter(trial => not is_beaten(trial, trials))
+}
+
 // Keeps the trials in their order. Trials with the same scores don't beat each other.
 pub fn unbeaten(trials: [Trial]) -> List<Trial> {
+  claim result == front_of(trials)
   claim every trial in result { trials.has(trial) and not is_beaten(trial, trials) }
   claim every trial in trials { result.has(trial) or is_beaten(trial, result) }
 
@@ -31,10 +36,13 @@ pub fn unbeaten(trials: [Trial]) -> List<Trial> {
 
   var kept = List<Trial>()
   for at, trial in trials {
+    invariant kept == front_of(trials[..at])
     invariant every each in kept { trials[..at].has(each) and not is_beaten(each, trials[..at]) }
     invariant every each in trials[..at] { kept.has(each) or is_beaten(each, kept) }
     invariant every each in kept { kept.count_of(each) == trials[..at].count_of(each) }
 
+    proof front_grows(trials[..at], trial)
+    prove trials[..at + 1] == trials[..at] + [trial]
     if kept.any(other => other.box.beats(trial.box)) { continue }
     kept.retain(other => not trial.box.beats(other.box))
     kept.push(trial)
@@ -70,6 +78,57 @@ pub proof fn duplicates_never_change_the_total(before: [Trial], after: [Trial]) 
 
   matching_covers_as_much(before, after)
   matching_covers_as_much(after, before)
+}
+
+// `unique` is the volume that no other kept trial covers.
+pub data Kept { trial: Trial, unique: Integer }
+
+// `winner` is the first kept trial that beats this one.
+pub data Beaten { trial: Trial, winner: Trial }
+
+pub data Summary { total: Integer, kept: List<Kept>, beaten: List<Beaten> }
+
+// Works out the figures that the volume command prints.
+pub fn summarize(trials: [Trial]) -> Summary {
+  spec best = front_of(trials)
+  claim result.total.value() == cells_of(trials) and result.total.value() == cells_of(best)
+  claim result.kept.size + result.beaten.size == trials.size
+  claim result.kept.map(each => each.trial) == best
+  claim every at, each in result.kept {
+    each.unique.value() == cells_of(best) - cells_of(best.without(at))
+  }
+
+  claim result.beaten.map(each => each.trial) == trials.filter(trial => is_beaten(trial, trials))
+  claim every each in result.beaten {
+    best.has(each.winner) and each.winner.box.beats(each.trial.box)
+  }
+
+  kept = unbeaten(trials)
+  proof matching_covers_as_much(kept, trials)
+  proof matching_covers_as_much(trials, kept)
+  uniques = unique_volumes(kept)
+  proof front_beats_the_rest(trials, kept)
+  Summary {
+    total: total_volume(trials),
+    kept: List.filled_by(kept.size, at => Kept { trial: kept[at], unique: uniques[at] }),
+    beaten: beaten_by(kept, trials),
+  }
+}
+
+fn beaten_by(kept: [Trial], trials: [Trial]) -> List<Beaten> {
+  claim result.map(each => each.trial) == trials.filter(trial => is_beaten(trial, kept))
+  claim every each in result {
+    kept.has(each.winner) and each.winner.box.beats(each.trial.box)
+  }
+
+  var beaten = List<Beaten>()
+  for trial in trials {
+    if kept.first_where(other => other.box.beats(trial.box)) is some(winner) {
+      beaten.push(Beaten { trial, winner })
+    }
+  }
+
+  beaten
 }
 
 // Returns, for each trial, the volume that none of the others cover.

@@ -1,44 +1,42 @@
 // What each command prints.
 import big { Integer }
 import unicode
-import ./batches { Batch, Reject, Trial }
+import ./batches { Batch, Reject }
 import ./comparison { Offer }
-import ./front
+import ./front { Beaten, Kept, Summary }
 import ./measures { Measures }
 import ./shortlist { choose }
 
 pub fn volume(batch: Batch, measures: Measures) -> Text {
-  kept = front.unbeaten(batch.trials)
-  total = front.total_volume(batch.trials)
+  Summary { total, kept, beaten } = front.summarize(batch.trials)
   summary = """
     volume: {grouped(total)}
-    results: {kept.size} kept, {batch.trials.size - kept.size} beaten, {batch.rejects.size} unacceptable
+    results: {kept.size} kept, {beaten.size} beaten, {batch.rejects.size} unacceptable
 
     """
 
   paragraphs([
     summary,
     kept_table(kept, total, measures),
-    beaten_table(batch.trials, kept, measures),
+    beaten_table(beaten, measures),
     reject_table(batch.rejects, measures),
   ])
 }
 
-fn kept_table(kept: [Trial], total: Integer, measures: Measures) -> Text {
+fn kept_table(kept: [Kept], total: Integer, measures: Measures) -> Text {
   var table = Table.of_results("kept", measures, ["unique", "share"])
-  for at, unique in front.unique_volumes(kept) {
-    table.add_result(kept[at].name, kept[at].scores, [grouped(unique), percent(unique, total)])
+  for each in kept {
+    volumes = [grouped(each.unique), percent(each.unique, total)]
+    table.add_result(each.trial.name, each.trial.scores, volumes)
   }
 
   table.text()
 }
 
-fn beaten_table(trials: [Trial], kept: [Trial], measures: Measures) -> Text {
+fn beaten_table(beaten: [Beaten], measures: Measures) -> Text {
   var table = Table.of_results("beaten", measures, ["by"], :left)
-  for trial in trials {
-    if kept.first_where(other => other.box.beats(trial.box)) is some(winner) {
-      table.add_result(trial.name, trial.scores, [winner.name])
-    }
+  for each in beaten {
+    table.add_result(each.trial.name, each.trial.scores, [each.winner.name])
   }
 
   table.text()

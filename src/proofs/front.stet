@@ -23,3 +23,46 @@ proof fn unique_is_lost(trials: [Trial], at: Int) {
   prove others == trials.without(at).map(trial => trial.box)
   cells.same_cover(others + [boxes[at]], boxes, max_axes)
 }
+
+// What one more trial does to the front.
+proof fn front_grows(trials: [Trial], next: Trial) {
+  claim front_of(trials + [next])
+    == if is_beaten(next, trials) {
+      front_of(trials)
+    } else {
+      front_of(trials).filter(trial => not next.box.beats(trial.box)) + [next]
+    }
+
+  all = trials + [next]
+  filter_join(trials, [next], trial => not is_beaten(trial, all))
+  filter_same(
+    trials,
+    trial => not is_beaten(trial, all),
+    trial => not is_beaten(trial, trials) and not next.box.beats(trial.box),
+  )
+  filter_twice(
+    trials,
+    trial => not is_beaten(trial, trials),
+    trial => not next.box.beats(trial.box),
+  )
+
+  // Whatever `next` beats was already beaten, by the trial that beats `next`.
+  if is_beaten(next, trials) {
+    filter_all(front_of(trials), trial => not next.box.beats(trial.box))
+  }
+}
+
+proof fn filter_twice(trials: [Trial], first: fn(Trial) -> Bool, second: fn(Trial) -> Bool) {
+  claim trials.filter(first).filter(second)
+    == trials.filter(trial => first(trial) and second(trial))
+}
+
+proof fn front_beats_the_rest(trials: [Trial], kept: [Trial]) {
+  require kept == front_of(trials)
+  require every trial in trials { kept.has(trial) or is_beaten(trial, kept) }
+  claim trials.filter(trial => is_beaten(trial, kept))
+    == trials.filter(trial => is_beaten(trial, trials))
+  claim kept.size + trials.filter(trial => is_beaten(trial, trials)).size == trials.size
+
+  filter_same(trials, trial => is_beaten(trial, kept), trial => is_beaten(trial, trials))
+}
