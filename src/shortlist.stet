@@ -5,7 +5,7 @@ import big { Integer }
 import ./batches { Trial }
 import ./boxes { Box, max_axes }
 import ./cells
-import ./front { cells_of, is_beaten, is_matched }
+import ./front { cells_of, front_of, is_beaten, is_matched }
 import ./volume
 
 pub data Pick { trial: Trial, adds: Integer }
@@ -24,12 +24,23 @@ spec fn is_best(pick: Pick, chosen: [Box], trials: [Trial]) -> Bool {
     and every trial in trials { gain(trial, chosen) <= pick.adds.value() }
 }
 
+// Every trial that's listed before this one would add less.
+spec fn wins_ties(trial: Trial, chosen: [Box], trials: [Trial]) -> Bool {
+  any at, each in trials {
+    each == trial and every earlier in 0..at { gain(trials[earlier], chosen) < gain(trial, chosen) }
+  }
+}
+
 // Picks up to `count` results, each time the one that adds the most to those before it.
 pub fn choose(trials: [Trial], count: Int) -> List<Pick> {
   require count >= 0
   claim result.size <= count
   claim every pick in result { trials.has(pick.trial) and not is_beaten(pick.trial, trials) }
   claim every at, pick in result { is_best(pick, picked(result[..at]), trials) }
+  claim every at, pick in result {
+    wins_ties(pick.trial, picked(result[..at]), front_of(trials))
+  }
+
   claim result.size == count or every trial in trials { gain(trial, picked(result)) <= 0 }
 
   kept = front.unbeaten(trials)
@@ -57,7 +68,9 @@ fn next_pick(edit candidates: List<Candidate>, chosen: [Box]) -> Pick? {
   claim are_bounded(candidates, chosen)
   claim entrants(candidates) == entrants(old candidates)
   claim if result is some(pick) {
-    entrants(old candidates).has(pick.trial) and is_best(pick, chosen, entrants(old candidates))
+    entrants(old candidates).has(pick.trial)
+      and is_best(pick, chosen, entrants(old candidates))
+      and wins_ties(pick.trial, chosen, entrants(old candidates))
   } else {
     every trial in entrants(old candidates) { gain(trial, chosen) <= 0 }
   }
@@ -79,6 +92,12 @@ fn find_leader(candidates: [Candidate]) -> Size? {
   claim if result is some(at) {
     at < candidates.size
       and every other in candidates { other.bound.value() <= candidates[at].bound.value() }
+  }
+
+  claim if result is some(at) {
+    every earlier in 0..at {
+      candidates[earlier].bound.value() < candidates[at].bound.value()
+    }
   }
 
   if candidates.is_empty() { return none }
