@@ -3,12 +3,12 @@ import big { Integer }
 import unicode
 import ./batches { Batch, Reject }
 import ./comparison { Offer }
-import ./front { Beaten, Kept, Summary }
+import ./front { Beaten, Kept }
 import ./measures { Measures }
-import ./shortlist { choose }
+import ./shortlist as picking
 
 pub fn volume(batch: Batch, measures: Measures) -> Text {
-  Summary { total, kept, beaten } = front.summarize(batch.trials)
+  front.Summary { total, kept, beaten } = front.summarize(batch.trials)
   summary = """
     volume: {grouped(total)}
     results: {kept.size} kept, {beaten.size} beaten, {batch.rejects.size} unacceptable
@@ -57,13 +57,10 @@ fn reject_table(rejects: [Reject], measures: Measures) -> Text {
 }
 
 pub fn shortlist(batch: Batch, measures: Measures, count: Int) -> Text {
-  picks = choose(batch.trials, count)
-  total = front.total_volume(batch.trials)
+  picking.Summary { picks, covered, total } = picking.summarize(batch.trials, count)
   var table = Table.of_results("pick", measures, ["adds", "covered", "share"])
-  var covered = Integer.from_int(0)
   for pick in picks {
-    covered = covered.add(pick.adds)
-    volumes = [grouped(pick.adds), grouped(covered), percent(covered, total)]
+    volumes = [grouped(pick.adds), grouped(pick.covered), percent(pick.covered, total)]
     table.add_result(pick.trial.name, pick.trial.scores, volumes)
   }
 

@@ -8,12 +8,18 @@ import ./cells
 import ./front { cells_of, front_of, is_beaten, is_matched }
 import ./volume
 
-pub data Pick { trial: Trial, adds: Integer }
+// `covered` is the volume of this pick together with those before it.
+pub data Pick { trial: Trial, adds: Integer, covered: Integer }
+
+// `covered` is the volume of all the picks, and `total` is the whole batch's.
+pub data Summary { picks: List<Pick>, covered: Integer, total: Integer }
 
 // `bound` is what the trial added when it was last measured. Later picks can only lower that.
 data Candidate { trial: Trial, bound: Integer }
 
 spec fn picked(picks: [Pick]) -> [Box] { picks.map(pick => pick.trial.box) }
+
+spec fn cells_in(picks: [Pick]) -> Int { cells.count(picked(picks), max_axes) }
 
 spec fn gain(trial: Trial, chosen: [Box]) -> Int { cells.gain(trial.box, chosen, max_axes) }
 
@@ -31,6 +37,43 @@ spec fn wins_ties(trial: Trial, chosen: [Box], trials: [Trial]) -> Bool {
   }
 }
 
+// Works out the figures that the shortlist command prints.
+pub fn summarize(trials: [Trial], count: Int) -> Summary {
+  require count >= 0
+  claim result.picks == choose(trials, count)
+  claim result.covered.value() == cells_in(result.picks)
+  claim result.total.value() == cells_of(trials)
+
+  // The picks never claim more than the batch has, and leave nothing out while there's room.
+  claim result.covered.value() <= result.total.value()
+  claim result.picks.size == count or result.covered.value() == result.total.value()
+
+  picks = choose(trials, count)
+  proof cells.grows(picked(picks), trials.map(trial => trial.box), max_axes)
+  prove if picks.size < count { cells_of(trials) <= cells_in(picks) } by {
+    cells.nothing_to_gain(trials.map(trial => trial.box), picked(picks), max_axes)
+    cells.grows(
+      trials.map(trial => trial.box),
+      picked(picks) + trials.map(trial => trial.box),
+      max_axes,
+    )
+  }
+
+  Summary { covered: covered_by(picks), total: front.total_volume(trials), picks }
+}
+
+spec fn are_running_totals(picks: [Pick]) -> Bool {
+  every at, pick in picks { pick.covered.value() == cells_in(picks[..at + 1]) }
+}
+
+fn covered_by(picks: [Pick]) -> Integer {
+  proved require are_running_totals(picks)
+  claim result.value() == cells_in(picks)
+
+  proof cells.nothing_is_empty(max_axes)
+  picks.last()?.covered else Integer.from_int(0)
+}
+
 // Picks up to `count` results, each time the one that adds the most to those before it.
 pub fn choose(trials: [Trial], count: Int) -> List<Pick> {
   require count >= 0
@@ -41,6 +84,7 @@ pub fn choose(trials: [Trial], count: Int) -> List<Pick> {
     wins_ties(pick.trial, picked(result[..at]), front_of(trials))
   }
 
+  claim are_running_totals(result)
   claim result.size == count or every trial in trials { gain(trial, picked(result)) <= 0 }
 
   kept = front.unbeaten(trials)
@@ -49,10 +93,11 @@ pub fn choose(trials: [Trial], count: Int) -> List<Pick> {
   while picks.size < count {
     invariant entrants(candidates) == kept
     invariant are_bounded(candidates, picked(picks))
+    invariant are_running_totals(picks)
 
     chosen = picks.map(each => each.trial.box)
     proof front_gains_most(trials, kept, chosen)
-    pick = next_pick(edit candidates, chosen) else break
+    pick = next_pick(edit candidates, chosen, covered_by(picks)) else break
     proof bounds_last(candidates, chosen, pick.trial.box)
     prove picked(picks + [pick]) == chosen + [pick.trial.box]
     picks.push(pick)
@@ -63,7 +108,7 @@ pub fn choose(trials: [Trial], count: Int) -> List<Pick> {
 
 // Returns none if no candidate adds anything. Only the leader is measured again: if it still meets
 // its bound, no other can do better.
-fn next_pick(edit candidates: List<Candidate>, chosen: [Box]) -> Pick? {
+fn next_pick(edit candidates: List<Candidate>, chosen: [Box], covered: Integer) -> Pick? {
   proved require are_bounded(candidates, chosen)
   claim are_bounded(candidates, chosen)
   claim entrants(candidates) == entrants(old candidates)
@@ -71,6 +116,7 @@ fn next_pick(edit candidates: List<Candidate>, chosen: [Box]) -> Pick? {
     entrants(old candidates).has(pick.trial)
       and is_best(pick, chosen, entrants(old candidates))
       and wins_ties(pick.trial, chosen, entrants(old candidates))
+      and pick.covered.value() == covered.value() + pick.adds.value()
   } else {
     every trial in entrants(old candidates) { gain(trial, chosen) <= 0 }
   }
@@ -81,7 +127,10 @@ fn next_pick(edit candidates: List<Candidate>, chosen: [Box]) -> Pick? {
     if leader.bound.is_zero() { return none }
 
     adds = volume.added(leader.trial.box, chosen)
-    if adds == leader.bound { return Pick { trial: leader.trial, adds } }
+    if adds == leader.bound {
+      return Pick { trial: leader.trial, adds, covered: covered.add(adds) }
+    }
+
     leader.bound = adds
   }
 }

@@ -12,7 +12,8 @@ fn plain_shortlist(trials: [Trial], count: Int) -> List<Pick> {
     }
 
     trial = best else break
-    picks.push(Pick { trial, adds: Integer.from_int(most) })
+    covered = Integer.from_int(count_cells(chosen + [trial]))
+    picks.push(Pick { trial, adds: Integer.from_int(most), covered })
   }
 
   picks
@@ -43,5 +44,6 @@ test "ties go to the earlier row, on a front that's full of them" {
 test "a duplicate or a flat box isn't picked, even if there's room" {
   best = Point { scores: [1, 1, 1, 1] }
   trials = trials_of([Point { scores: [0, 0, 0, grid.worst] }, best, best])
-  expect choose(trials, 3) == [Pick { trial: trials[1], adds: Integer.from_int(81) }]
+  whole = Integer.from_int(81)
+  expect choose(trials, 3) == [Pick { trial: trials[1], adds: whole, covered: whole }]
 }

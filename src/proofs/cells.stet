@@ -126,3 +126,19 @@ pub proof fn gains_diminish(box: Box, others: [Box], another: Box, axes: Axes) {
   inclusion_exclusion(box, others + [another], axes)
   grows(overlaps(box, others), overlaps(box, others + [another]), axes)
 }
+
+// Boxes that each gain nothing don't gain anything together.
+pub proof fn nothing_to_gain(boxes: [Box], chosen: [Box], axes: Axes) {
+  require every box in boxes { gain(box, chosen, axes) <= 0 }
+  decreases boxes.size
+  claim count(chosen + boxes, axes) <= count(chosen, axes)
+
+  if boxes.last() is some(last) {
+    rest = boxes[..boxes.size - 1]
+    nothing_to_gain(rest, chosen, axes)
+    prove chosen + boxes == chosen + rest + [last]
+    inclusion_exclusion(last, chosen, axes)
+    inclusion_exclusion(last, chosen + rest, axes)
+    grows(overlaps(last, chosen), overlaps(last, chosen + rest), axes)
+  }
+}
