@@ -1,4 +1,6 @@
 // What each of several batches offers that the rest don't.
+part proofs/comparison
+
 import big { Integer }
 import parallel
 import ./batches { Batch, Trial, boxes_of }
@@ -13,16 +15,68 @@ pub data Offer { trial: Trial, adds: Integer }
 // `alone` is the part of `volume` that no other batch covers.
 pub data Standing { volume: Integer, alone: Integer, offers: List<Offer> }
 
-pub fn pooled(batches: [Batch]) -> List<Trial> { batches.flat_map(batch => batch.trials) }
+// `combined` is the volume of all the batches together. There's a standing for each, in order.
+pub data Summary { combined: Integer, standings: List<Standing> }
+
+spec fn trials_in(batches: [Batch]) -> [Trial] { batches.flat_map(batch => batch.trials) }
+
+// Works out the figures that the compare command prints.
+pub fn summarize(batches: [Batch]) -> Summary {
+  claim result.combined.value() == cells_of(trials_in(batches))
+  claim result.standings.size == batches.size
+  claim every at, each in result.standings {
+    rivals = trials_in(batches.without(at))
+    each.volume.value() == cells_of(batches[at].trials)
+      and each.alone.value() == result.combined.value() - cells_of(rivals)
+      and are_the_offers(each.offers, batches[at].trials, rivals)
+  }
+
+  // However the rivals are gathered, no batch gets credit for a tradeoff that another one has.
+  claim every at, each in result.standings {
+    every offer in each.offers {
+      every other, batch in batches { other == at or not is_matched(offer.trial, batch.trials) }
+    }
+  }
+
+  prove every at in 0..batches.size {
+    cells_of(trials_in(batches.without(at)) + batches[at].trials) == cells_of(trials_in(batches))
+  } by {
+    rivals_are_the_rest(batches, at)
+  }
+
+  prove every at in 0..batches.size {
+    every other, batch in batches {
+      other == at or every trial in batch.trials { trials_in(batches.without(at)).has(trial) }
+    }
+  } by {
+    rivals_are_the_rest(batches, at)
+  }
+
+  Summary {
+    combined: front.total_volume(pooled(batches)),
+    standings: List.filled_by(
+      batches.size,
+      at => standing(batches[at].trials, rivals_of(batches, at)),
+    ),
+  }
+}
+
+fn pooled(batches: [Batch]) -> List<Trial> {
+  claim result == trials_in(batches)
+
+  batches.flat_map(batch => batch.trials)
+}
 
 // Returns the trials of every batch but the one at `ours`.
-pub fn rivals_of(batches: [Batch], ours: Size) -> List<Trial> {
+fn rivals_of(batches: [Batch], ours: Size) -> List<Trial> {
   require ours < batches.size
+  claim result == trials_in(batches.without(ours))
 
+  proof flat_map_join(batches[..ours], batches[ours + 1..], batch => batch.trials)
   pooled(batches[..ours]) + pooled(batches[ours + 1..])
 }
 
-pub fn standing(ours: [Trial], rivals: [Trial]) -> Standing {
+fn standing(ours: [Trial], rivals: [Trial]) -> Standing {
   claim result.volume.value() == cells_of(ours)
   claim result.alone.value() == cells_of(rivals + ours) - cells_of(rivals)
   claim are_the_offers(result.offers, ours, rivals)
@@ -69,16 +123,4 @@ fn offered_alone(ours: [Trial], rivals: [Trial]) -> List<Offer> {
   }
 
   parallel.map(unmatched, trial => Offer { trial, adds: volume.added(trial.box, rival_boxes) })
-}
-
-proof fn only_the_best_rivals_matter(trial: Trial, best: [Trial], rivals: [Trial]) {
-  require every rival in best { rivals.has(rival) }
-  require every rival in rivals { is_matched(rival, best) }
-  claim cells.gain(trial.box, best.map(rival => rival.box), max_axes)
-    == cells_of(rivals + [trial]) - cells_of(rivals)
-
-  matching_covers_as_much(best, rivals)
-  matching_covers_as_much(rivals, best)
-  matching_covers_as_much(best + [trial], rivals + [trial])
-  matching_covers_as_much(rivals + [trial], best + [trial])
 }

@@ -76,7 +76,7 @@ pub fn shortlist(batch: Batch, measures: Measures, count: Int) -> Text {
 pub fn compare(names: [Text], batches: [Batch], measures: Measures) -> Text {
   require names.size == batches.size
 
-  combined = front.total_volume(comparison.pooled(batches))
+  comparison.Summary { combined, standings } = comparison.summarize(batches)
   var overview = Table {
     rows: [["batch", "results", "volume", "share", "alone"]],
     alignments: [:left, :right, :right, :right, :right],
@@ -84,7 +84,7 @@ pub fn compare(names: [Text], batches: [Batch], measures: Measures) -> Text {
 
   var offers = List<Text>()
   for at, name in names {
-    standing = comparison.standing(batches[at].trials, comparison.rivals_of(batches, at))
+    standing = standings[at]
     overview.rows.push([
       name,
       "{batches[at].size()}",
