@@ -6,7 +6,7 @@ import parallel
 import ./batches { Batch, Trial, boxes_of }
 import ./boxes { max_axes }
 import ./cells
-import ./front { cells_of, is_beaten, is_matched, matching_covers_as_much }
+import ./front { cells_of, front_of, is_beaten, is_matched, matching_covers_as_much }
 import ./volume
 
 // `adds` is what the trial, by itself, would add to the other batches.
@@ -93,10 +93,11 @@ spec fn is_ours_alone(trial: Trial, ours: [Trial], rivals: [Trial]) -> Bool {
 }
 
 spec fn are_the_offers(offers: [Offer], ours: [Trial], rivals: [Trial]) -> Bool {
-  (every offer in offers {
-    is_ours_alone(offer.trial, ours, rivals)
-      and offer.adds.value() == cells_of(rivals + [offer.trial]) - cells_of(rivals)
-  })
+  offers.map(offer => offer.trial) == front_of(ours).filter(trial => not is_matched(trial, rivals))
+    and (every offer in offers {
+      is_ours_alone(offer.trial, ours, rivals)
+        and offer.adds.value() == cells_of(rivals + [offer.trial]) - cells_of(rivals)
+    })
     and every trial in ours {
       if is_ours_alone(trial, ours, rivals) {
         any offer in offers { offer.trial == trial }
@@ -110,6 +111,14 @@ fn offered_alone(ours: [Trial], rivals: [Trial]) -> List<Offer> {
   best_rivals = front.unbeaten(rivals)
   unmatched = front.unbeaten(ours)
     .filter(trial => not best_rivals.any(rival => rival.box.contains(trial.box)))
+  prove unmatched == front_of(ours).filter(trial => not is_matched(trial, rivals)) by {
+    filter_same(
+      front_of(ours),
+      trial => not best_rivals.any(rival => rival.box.contains(trial.box)),
+      trial => not is_matched(trial, rivals),
+    )
+  }
+
   prove every trial in unmatched { is_ours_alone(trial, ours, rivals) }
   prove every trial in ours {
     if is_ours_alone(trial, ours, rivals) { unmatched.has(trial) }
