@@ -31,6 +31,8 @@ pub fn summarize(batches: [Batch]) -> Summary {
       and are_the_offers(each.offers, batches[at].trials, rivals)
   }
 
+  claim every each in result.standings { 0 <= each.volume.value() <= result.combined.value() }
+
   // However the rivals are gathered, no batch gets credit for a tradeoff that another one has.
   claim every at, each in result.standings {
     every offer in each.offers {
@@ -40,6 +42,7 @@ pub fn summarize(batches: [Batch]) -> Summary {
 
   prove every at in 0..batches.size {
     cells_of(trials_in(batches.without(at)) + batches[at].trials) == cells_of(trials_in(batches))
+      and cells_of(batches[at].trials) <= cells_of(trials_in(batches))
   } by {
     rivals_are_the_rest(batches, at)
   }

@@ -98,6 +98,7 @@ pub fn summarize(trials: [Trial]) -> Summary {
     each.unique.value() == cells_of(best) - cells_of(best.without(at))
   }
 
+  claim every each in result.kept { 0 <= each.unique.value() <= result.total.value() }
   claim result.beaten.map(each => each.trial) == trials.filter(trial => is_beaten(trial, trials))
   claim every each in result.beaten {
     best.has(each.winner) and each.winner.box.beats(each.trial.box)
@@ -134,6 +135,7 @@ fn beaten_by(kept: [Trial], trials: [Trial]) -> List<Beaten> {
 // Returns, for each trial, the volume that none of the others cover.
 pub fn unique_volumes(trials: [Trial]) -> List<Integer> {
   claim result.size == trials.size
+  claim every unique in result { unique.value() >= 0 }
   claim every at, unique in result {
     unique.value() == cells_of(trials) - cells_of(trials.without(at))
   }

@@ -24,6 +24,8 @@ pub fn volume(batch: Batch, measures: Measures) -> Text {
 }
 
 fn kept_table(kept: [Kept], total: Integer, measures: Measures) -> Text {
+  proved require every each in kept { 0 <= each.unique.value() <= total.value() }
+
   var table = Table.of_results("kept", measures, ["unique", "share"])
   for each in kept {
     volumes = [grouped(each.unique), percent(each.unique, total)]
@@ -135,12 +137,35 @@ fn Table.text(self) -> Text {
 
 fn paragraphs(parts: [Text]) -> Text { parts.filter(part => not part.is_empty()).join("\n") }
 
-fn grouped(number: Integer) -> Text { number.decimal().with_commas() }
+fn grouped(number: Integer) -> Text {
+  claim result == decimal_with_commas(number.value())
+
+  number.decimal().with_commas()
+}
+
+// The nearest whole number of thousandths, with a half rounded up.
+spec fn thousandths(part: Int, whole: Int) -> Int {
+  if whole > 0 { (2000 * part + whole) / (2 * whole) } else { 0 }
+}
 
 // Rounds to a tenth of a percent, but shows 0.0% and 100.0% only when they're exact.
 fn percent(part: Integer, whole: Integer) -> Text {
+  proved require 0 <= part.value() <= whole.value()
+  spec nearest = thousandths(part.value(), whole.value())
+  claim if whole.value() == 0 {
+    result == "-"
+  } else if nearest == 0 and part.value() > 0 {
+    result == "<0.1%"
+  } else if nearest == 1000 and part.value() < whole.value() {
+    result == ">99.9%"
+  } else {
+    result == signed_decimal(nearest / 10) + "." + signed_decimal(nearest % 10) + "%"
+  }
+
+  proof part.equals_by_value(whole)
   rounded = part.mul_int(1000).div_rounded(whole, :half_up) else return "-"
   tenths = rounded.to_int() else panic("a part is no more than the whole")
+  prove tenths == nearest
   if tenths == 0 and not part.is_zero() { return "<0.1%" }
   if tenths == 1000 and part != whole { return ">99.9%" }
   "{tenths / 10}.{tenths % 10}%"

@@ -46,10 +46,15 @@ pub fn summarize(trials: [Trial], count: Int) -> Summary {
 
   // The picks never claim more than the batch has, and leave nothing out while there's room.
   claim result.covered.value() <= result.total.value()
+  claim every pick in result.picks { 0 <= pick.covered.value() <= result.total.value() }
   claim result.picks.size == count or result.covered.value() == result.total.value()
 
   picks = choose(trials, count)
   proof cells.grows(picked(picks), trials.map(trial => trial.box), max_axes)
+  prove every at in 0..picks.size { cells_in(picks[..at + 1]) <= cells_in(picks) } by {
+    cells.grows(picked(picks[..at + 1]), picked(picks), max_axes)
+  }
+
   prove if picks.size < count { cells_of(trials) <= cells_in(picks) } by {
     cells.nothing_to_gain(trials.map(trial => trial.box), picked(picks), max_axes)
     cells.grows(

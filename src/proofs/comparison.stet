@@ -17,6 +17,7 @@ proof fn rivals_are_the_rest(batches: [Batch], ours: Int) {
 
   spec rivals = trials_in(batches.without(ours))
   claim cells_of(rivals + batches[ours].trials) == cells_of(trials_in(batches))
+  claim cells_of(batches[ours].trials) <= cells_of(trials_in(batches))
   claim every other, batch in batches {
     other == ours or every trial in batch.trials { rivals.has(trial) }
   }
@@ -27,6 +28,7 @@ proof fn rivals_are_the_rest(batches: [Batch], ours: Int) {
   prove rivals == trials_in(before) + trials_in(after)
   prove batches == before + [batches[ours]] + after
   prove trials_in(batches) == trials_in(before) + batches[ours].trials + trials_in(after)
+  matching_covers_as_much(batches[ours].trials, trials_in(batches))
   matching_covers_as_much(rivals + batches[ours].trials, trials_in(batches))
   matching_covers_as_much(trials_in(batches), rivals + batches[ours].trials)
 }
