@@ -71,6 +71,7 @@ spec fn is_batch_of(batch: Batch, rows: [List<Int>], measures: Measures) -> Bool
 }
 
 pub fn parse(text: Str, measures: Measures) -> Batch {
+  claim terminates
   claim if succeeds {
     read_rows(text, measures) returns rows
       and are_rows_in(rows, records_in(text), measures)

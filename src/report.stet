@@ -8,6 +8,8 @@ import ./measures { Measures }
 import ./shortlist as picking
 
 pub fn volume(batch: Batch, measures: Measures) -> Text {
+  claim terminates
+
   front.Summary { total, kept, beaten } = front.summarize(batch.trials)
   summary = """
     volume: {grouped(total)}
@@ -59,6 +61,8 @@ fn reject_table(rejects: [Reject], measures: Measures) -> Text {
 }
 
 pub fn shortlist(batch: Batch, measures: Measures, count: Int) -> Text {
+  claim terminates
+
   picking.Summary { picks, covered, total } = picking.summarize(batch.trials, count)
   var table = Table.of_results("pick", measures, ["adds", "covered", "share"])
   for pick in picks {
@@ -77,6 +81,7 @@ pub fn shortlist(batch: Batch, measures: Measures, count: Int) -> Text {
 
 pub fn compare(names: [Text], batches: [Batch], measures: Measures) -> Text {
   require names.size == batches.size
+  claim terminates
 
   comparison.Summary { combined, standings } = comparison.summarize(batches)
   var overview = Table {

@@ -127,11 +127,15 @@ fn next_pick(edit candidates: List<Candidate>, chosen: [Box], covered: Integer) 
   }
 
   loop {
+    // Each turn that goes on makes one more bound exact.
+    decreases candidates.count(each => each.bound.value() != gain(each.trial, chosen))
+
     at = try find_leader(candidates)
     edit leader = candidates[at]
     if leader.bound.is_zero() { return none }
 
     adds = volume.added(leader.trial.box, chosen)
+    proof adds.equals_by_value(leader.bound)
     if adds == leader.bound {
       return Pick { trial: leader.trial, adds, covered: covered.add(adds) }
     }

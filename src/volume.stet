@@ -6,6 +6,7 @@ import ./cells { are_within }
 
 // Returns the volume that at least one of the boxes covers.
 pub fn union(boxes: [Box], axes: Axes = max_axes) -> Integer {
+  decreases (axes, 0)
   claim result.value() == cells.count(boxes, axes)
 
   proof cells.nothing_is_empty(axes)
@@ -41,6 +42,7 @@ pub fn union(boxes: [Box], axes: Axes = max_axes) -> Integer {
 
 // Returns the volume that `box` covers and none of the others do.
 pub fn added(box: Box, others: [Box], axes: Axes = max_axes) -> Integer {
+  decreases (axes, 1)
   claim result.value() == cells.gain(box, others, axes)
   claim result.value() >= 0
 
