@@ -64,6 +64,7 @@ spec fn is_batch_of(batch: Batch, rows: [List<Int>], measures: Measures) -> Bool
   batch.trials.map(trial => trial.scores) == rows.filter(row => is_acceptable(measures, row))
     and batch.rejects.map(reject => reject.scores)
       == rows.filter(row => not is_acceptable(measures, row))
+    and batch.rejects.all(reject => reject.scores.size == measures.size)
     and batch.trials.size + batch.rejects.size == rows.size
     and every trial in batch.trials {
       trial.scores.size == measures.size and box_of(measures, trial.scores) == trial.box
@@ -83,6 +84,7 @@ pub fn parse(text: Str, measures: Measures) -> Batch {
 }
 
 fn batch_of_rows(rows: [Row], measures: Measures) -> Batch {
+  proved require every row in rows { row.scores.size == measures.size }
   claim is_batch_of(result, rows.map(row => row.scores), measures)
 
   var label_counts = Map<Text, Int>()

@@ -1,4 +1,6 @@
 // The command line. This is the only module that reads or writes anything.
+must only panic explicitly
+
 import cli
 import io
 import ./batches { Batch }
@@ -37,6 +39,10 @@ Shortlist is cli.Cli { count as "-n --count" }
 type BadInput { message: LogLine }
 
 fn read_batch(file: cli.FileOrDash, measures: Measures) -> Batch {
+  claim if succeeds {
+    every reject in result.rejects { reject.scores.size == measures.size }
+  }
+
   bytes = io.reader_or_stdin(file.path()).read_all() catch e { fail BadInput { message: "{e}" } }
   text = bytes.utf8() else fail BadInput { message: "{file}: the text isn't UTF-8" }
   batches.parse(text, measures) catch e { fail BadInput { message: "{file}: {e}" } }

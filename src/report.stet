@@ -8,6 +8,7 @@ import ./measures { Measures }
 import ./shortlist as picking
 
 pub fn volume(batch: Batch, measures: Measures) -> Text {
+  proved require every reject in batch.rejects { reject.scores.size == measures.size }
   claim terminates
 
   front.Summary { total, kept, beaten } = front.summarize(batch.trials)
@@ -47,6 +48,8 @@ fn beaten_table(beaten: [Beaten], measures: Measures) -> Text {
 }
 
 fn reject_table(rejects: [Reject], measures: Measures) -> Text {
+  proved require every reject in rejects { reject.scores.size == measures.size }
+
   var table = Table.of_results("unacceptable", measures, ["on"], :left)
   for reject in rejects {
     var failed = List<Text>()
@@ -61,6 +64,7 @@ fn reject_table(rejects: [Reject], measures: Measures) -> Text {
 }
 
 pub fn shortlist(batch: Batch, measures: Measures, count: Int) -> Text {
+  require count >= 0
   claim terminates
 
   picking.Summary { picks, covered, total } = picking.summarize(batch.trials, count)
@@ -169,7 +173,7 @@ fn percent(part: Integer, whole: Integer) -> Text {
 
   proof part.equals_by_value(whole)
   rounded = part.mul_int(1000).div_rounded(whole, :half_up) else return "-"
-  tenths = rounded.to_int() else panic("a part is no more than the whole")
+  tenths = rounded.to_int() else never
   prove tenths == nearest
   if tenths == 0 and not part.is_zero() { return "<0.1%" }
   if tenths == 1000 and part != whole { return ">99.9%" }
