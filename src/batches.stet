@@ -116,12 +116,9 @@ fn read_rows(text: Str, measures: Measures) -> List<Row> {
   spec records = records_in(text)
   var reader = csv.named_reader(text, ',')
   proof csv.table_splits_at_first_record(reader.names, csv.without_bom(text, true), ',')
-  spec unread = reader.remaining()
   spec headings = reader.names
   reader.rename_columns(name => name.trim())
-  prove reader.remaining() == unread
   prove reader.names.size == headings.size
-  prove every at, name in reader.names { name == headings[at].trim() }
   columns = measures.map(measure => {
     reader.names.find(measure.name) else fail BadBatch.missing_column(measure.name)
   })

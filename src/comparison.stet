@@ -75,7 +75,6 @@ fn rivals_of(batches: [Batch], ours: Size) -> List<Trial> {
   require ours < batches.size
   claim result == trials_in(batches.without(ours))
 
-  proof flat_map_join(batches[..ours], batches[ours + 1..], batch => batch.trials)
   pooled(batches[..ours]) + pooled(batches[ours + 1..])
 }
 

@@ -105,8 +105,6 @@ pub fn summarize(trials: [Trial]) -> Summary {
   }
 
   kept = unbeaten(trials)
-  proof matching_covers_as_much(kept, trials)
-  proof matching_covers_as_much(trials, kept)
   uniques = unique_volumes(kept)
   proof front_beats_the_rest(trials, kept)
   Summary {

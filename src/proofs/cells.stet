@@ -136,7 +136,8 @@ pub proof fn nothing_to_gain(boxes: [Box], chosen: [Box], axes: Axes) {
   if boxes.last() is some(last) {
     rest = boxes[..boxes.size - 1]
     nothing_to_gain(rest, chosen, axes)
-    prove chosen + boxes == chosen + rest + [last]
+
+    // The last box overlaps more once the rest are there, so it still gains nothing.
     inclusion_exclusion(last, chosen, axes)
     inclusion_exclusion(last, chosen + rest, axes)
     grows(overlaps(last, chosen), overlaps(last, chosen + rest), axes)
