@@ -77,6 +77,7 @@ pub fn parse(text: Str, measures: Measures) -> Batch {
     read_rows(text, measures) returns rows
       and are_rows_in(rows, records_in(text), measures)
       and is_batch_of(result, rows.map(row => row.scores), measures)
+      and result.size() == rows.size
   }
 
   rows = read_rows(text, measures) catch csv.ParseError(e) { fail BadBatch.bad_csv(e) }

@@ -40,6 +40,23 @@ pub fn box_of(measures: Measures, scores: [Int]) -> Box? {
   Box { sides }
 }
 
+// Returns the names of the measures on which these scores are past the worst.
+pub fn failed_by(measures: Measures, scores: [Int]) -> List<Text> {
+  require scores.size == measures.size
+  claim result.is_empty() == is_acceptable(measures, scores)
+  claim result
+    == range_list(0, measures.size)
+      .filter(axis => not is_no_worse(measures[axis], scores[axis], measures[axis].worst))
+      .map(axis => measures[axis].name)
+
+  var names = List<Text>()
+  for axis, measure in measures {
+    if measure.margin(scores[axis]) is none { names.push(measure.name) }
+  }
+
+  names
+}
+
 // The other modules compare boxes. This says what that means for the scores.
 pub proof fn boxes_compare_as_scores_do(measures: Measures, a: [Int], b: [Int]) {
   require a.size == measures.size, b.size == measures.size

@@ -4,7 +4,7 @@ import unicode
 import ./batches { Batch, Reject }
 import ./comparison { Offer }
 import ./front { Beaten, Kept }
-import ./measures { Measures }
+import ./measures { Measures, failed_by }
 import ./shortlist as picking
 
 pub fn volume(batch: Batch, measures: Measures) -> Text {
@@ -52,11 +52,7 @@ fn reject_table(rejects: [Reject], measures: Measures) -> Text {
 
   var table = Table.of_results("unacceptable", measures, ["on"], :left)
   for reject in rejects {
-    var failed = List<Text>()
-    for at, measure in measures {
-      if measure.margin(reject.scores[at]) is none { failed.push(measure.name) }
-    }
-
+    failed = failed_by(measures, reject.scores)
     table.add_result(reject.name, reject.scores, [failed.join(", ")])
   }
 
