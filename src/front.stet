@@ -83,8 +83,14 @@ pub proof fn duplicates_never_change_the_total(before: [Trial], after: [Trial]) 
 // `unique` is the volume that no other kept trial covers.
 pub data Kept { trial: Trial, unique: Integer }
 
-// `winner` is the first kept trial that beats this one.
-pub data Beaten { trial: Trial, winner: Trial }
+// `winner` is the position, among the kept trials, of the first that beats this one.
+pub data Beaten { trial: Trial, winner: Size }
+
+spec fn has_first_winner(beaten: Beaten, kept: [Trial]) -> Bool {
+  beaten.winner < kept.size
+    and kept[beaten.winner].box.beats(beaten.trial.box)
+    and every earlier in 0..beaten.winner { not kept[earlier].box.beats(beaten.trial.box) }
+}
 
 pub data Summary { total: Integer, kept: List<Kept>, beaten: List<Beaten> }
 
@@ -100,9 +106,7 @@ pub fn summarize(trials: [Trial]) -> Summary {
 
   claim every each in result.kept { 0 <= each.unique.value() <= result.total.value() }
   claim result.beaten.map(each => each.trial) == trials.filter(trial => is_beaten(trial, trials))
-  claim every each in result.beaten {
-    best.has(each.winner) and each.winner.box.beats(each.trial.box)
-  }
+  claim every each in result.beaten { has_first_winner(each, best) }
 
   kept = unbeaten(trials)
   uniques = unique_volumes(kept)
@@ -116,13 +120,11 @@ pub fn summarize(trials: [Trial]) -> Summary {
 
 fn beaten_by(kept: [Trial], trials: [Trial]) -> List<Beaten> {
   claim result.map(each => each.trial) == trials.filter(trial => is_beaten(trial, kept))
-  claim every each in result {
-    kept.has(each.winner) and each.winner.box.beats(each.trial.box)
-  }
+  claim every each in result { has_first_winner(each, kept) }
 
   var beaten = List<Beaten>()
   for trial in trials {
-    if kept.first_where(other => other.box.beats(trial.box)) is some(winner) {
+    if kept.find_where(other => other.box.beats(trial.box)) is some(winner) {
       beaten.push(Beaten { trial, winner })
     }
   }

@@ -21,7 +21,7 @@ pub fn volume(batch: Batch, measures: Measures) -> Text {
   paragraphs([
     summary,
     kept_table(kept, total, measures),
-    beaten_table(beaten, measures),
+    beaten_table(beaten, kept, measures),
     reject_table(batch.rejects, measures),
   ])
 }
@@ -38,10 +38,12 @@ fn kept_table(kept: [Kept], total: Integer, measures: Measures) -> Text {
   table.text()
 }
 
-fn beaten_table(beaten: [Beaten], measures: Measures) -> Text {
+fn beaten_table(beaten: [Beaten], kept: [Kept], measures: Measures) -> Text {
+  proved require every each in beaten { each.winner < kept.size }
+
   var table = Table.of_results("beaten", measures, ["by"], :left)
   for each in beaten {
-    table.add_result(each.trial.name, each.trial.scores, [each.winner.name])
+    table.add_result(each.trial.name, each.trial.scores, [kept[each.winner].trial.name])
   }
 
   table.text()
