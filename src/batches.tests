@@ -22,6 +22,16 @@ test "line numbers stand in for names that are missing or shared" {
     == ["a (line 2)", "line 3", "b", "a (line 5)"]
 }
 
+test "the first column isn't a name, whichever measure it is" {
+  expect names("cost,delay,note\n1,2,a\n") == ["line 2"]
+}
+
+test "names are trimmed, and are shared between trials and rejects" {
+  batch = batch_of("name,delay,cost\n a ,1,2\na,11,2\n  ,11,2\na,3,4\n b,1,21\n")
+  expect batch.trials.map(trial => trial.name) == ["a (line 2)", "a (line 5)"]
+  expect batch.rejects.map(reject => reject.name) == ["a (line 3)", "line 4", "b"]
+}
+
 test "a batch with a mistake is refused" {
   expect batch_of("") fails :missing_column("delay")
   expect batch_of("name,delay\na,1\n") fails :missing_column("cost")

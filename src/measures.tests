@@ -8,6 +8,14 @@ test "measures may be listed together or apart" {
   ]
 }
 
+test "a name may hold an equals sign, and may have spaces around it in --maximize" {
+  expect parse(["load=high=7,cost=1,rate=3"], [" rate , load=high"]) == [
+    Measure { name: "load=high", worst: 7, better: :higher },
+    Measure { name: "cost", worst: 1 },
+    Measure { name: "rate", worst: 3, better: :higher },
+  ]
+}
+
 test "a mistake in the measures is refused" {
   item = each("b", "b=", "=1", "b=1.5", "b=9223372036854775808", "")
   expect parse(["a=1,{item}"], []) fails :malformed(_)
