@@ -16,6 +16,7 @@
 5. The shortlist never contains a result that another result beats.
 6. Each pick on the shortlist adds at least as much volume as any other result would have.
 7. A batch is credited with a tradeoff of its own only if no other batch matches or beats it.
+8. Each row of a batch is counted exactly once, as kept, beaten or unacceptable.
 
 ## Other rules
 - A result that's worse than the worst acceptable point on any measure is left out of every volume,
@@ -27,7 +28,8 @@
   A table with no rows is left out.
 - The `by` column names the first kept result that beats that row.
 - A result is called `line N` if its name is blank or the first column is a measure. Results that
-  share a name get `(line N)` after it.
+  share a name get `(line N)` after it. A name that's already written in one of those forms isn't
+  changed, so it can look the same as another.
 - Column names are matched by case, in any order, and spaces around names and cells are ignored.
   A measure's name can't contain a comma.
 - One bad score, row of the wrong length or repeated column name refuses the whole run. A file with

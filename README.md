@@ -65,6 +65,7 @@ the other batches. Those can overlap, so they needn't sum to `alone`.
     streamed                        85      40    15  22,500
 
 The exit code is 1 for a batch that can't be read, 2 for a bad command line and 3 for lost output.
+It's 141 if the reader of a pipe goes away, as with `| head`.
 
 A thousand unbeaten results on four measures usually take under a second. The slowest batches of
 that size that we could devise took about ten seconds on four cores.
@@ -72,18 +73,42 @@ that size that we could devise took about ten seconds on four cores.
 ## What's proved, and what's tested
 These are proved for every batch. "Volume" means the number of unit cells that lie in at least one
 box, as src/cells.stet defines it.
-- A result has a box exactly when all its scores are acceptable. Its sides are the distances to the
-  worst point, and boxes beat one another just as their scores do.
-- A batch's volume is exact, and counts overlap once. So do the `unique`, `adds` and `alone` volumes.
+- If a file is accepted, each row after its header is counted exactly once, as acceptable or not.
+  Each of its scores is the number in that measure's column.
+- A result has a box exactly when all its scores are acceptable, and otherwise the measures that it
+  fails are found. The box's sides are the distances to the worst point, and boxes beat one another
+  just as their scores do.
+- A batch's volume is exact, and counts overlap once. So do the `unique`, `adds`, `covered`, `alone`
+  and combined volumes. `unique` is measured among the kept results only.
 - Adding a result never lowers the total, and adding a duplicate never changes it.
 - An acceptable result is discarded exactly when another beats it, and discarding loses no volume.
+  Each one is either kept or beaten, in the order of the file, and a beaten one's `by` is the first
+  kept result that beats it.
 - The shortlist never contains a beaten result. Each pick adds something, and at least as much as any
-  other result would. It stops short only when no result would add anything.
-- Given a batch and its rivals, the tradeoffs that it offers alone are exactly its kept results that
-  no rival matches or beats.
+  other result would, and a tie goes to the earliest kept row. The list is never longer than was
+  asked, and is shorter only if it covers the batch's whole volume.
+- Each batch is compared with all of the others. The tradeoffs that it offers alone are exactly its
+  kept results that no other batch matches or beats, once each and in order.
+- A volume is written with all of its digits. A share is rounded to the nearest 0.1%, except that it's
+  never rounded to nothing or everything, and its part is never more than its whole.
+- Parsing a batch and making a report always come to an end. No index, lookup or requirement in this
+  program's own code can fail.
 
-The proofs cover answers that are returned, and rely on the big-integer library's claims. That the
-program always finishes without a panic is only tested. So are reading the options and the CSV,
-gathering a batch's rivals from the other files, the order of ties, and the printed reports, with
-their running totals and percentages. The tests compare generated batches with a model that lists
-every cell, and test/large.py checks batches of hundreds against a formula and a second algorithm.
+The proofs rely on the claims of the libraries, such as what the rows and cells of a CSV file are.
+They don't rule out a panic in a library or running out of memory, and don't say how long a run
+takes. The depth of the stack is checked at run time.
+
+These are only tested:
+- Reading the options, including the default of five picks, and passing the right files, measures
+  and count to each report.
+- That a valid file is accepted, and which message an invalid one gets.
+- The names that results are given.
+- The layout of the reports in src/report.stet: that each proved figure goes in its own row and
+  column, and that each share is taken of the right total.
+- The exit codes.
+
+The tests run all three commands on generated batches, and compare all that they print, apart from
+padding, with a model that lists every cell (src/model.tests). Those have up to 12 rows and two to
+four measures, any of which may be maximized, and `compare` gets two to four of them. Fixed examples
+check the padding, and test/large.py checks batches of hundreds against a formula and a second
+algorithm.
