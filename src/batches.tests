@@ -32,6 +32,20 @@ test "names are trimmed, and are shared between trials and rejects" {
   expect batch.rejects.map(reject => reject.name) == ["a (line 3)", "line 4", "b"]
 }
 
+test "a name can't be taken for the one that another row is given" {
+  expect names("name,delay,cost\nline 3,1,2\n,1,2\nline 9,1,2\n")
+    == ["line 3 (line 2)", "line 3", "line 9"]
+  expect names("name,delay,cost\na,1,2\na,1,2\na (line 2),1,2\n")
+    == ["a (line 2)", "a (line 3)", "a (line 2) (line 4)"]
+}
+
+test "names that look the same are shared, and one that can't be seen is blank" {
+  (a, b) =
+    each(("a b", "a\u{a0}b"), ("a", "a\u{200e}"), ("a\tb", "a\u{1}b"), ("\u{e9}", "e\u{301}"))
+  expect names("name,delay,cost\n{a},1,2\n{b},1,2\n\u{a0},1,2\n")
+    == ["{a} (line 2)", "{b} (line 3)", "line 4"]
+}
+
 test "a batch with a mistake is refused" {
   expect batch_of("") fails :missing_column("delay")
   expect batch_of("name,delay\na,1\n") fails :missing_column("cost")
