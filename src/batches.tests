@@ -46,6 +46,51 @@ test "names that look the same are shared, and one that can't be seen is blank" 
     == ["{a} (line 2)", "{b} (line 3)", "line 4"]
 }
 
+// Labels are made of these pieces, so that they often look like one another or like a given name.
+table Piece | typed: Str  | seen: Str {
+  letter    | "a"         | "a"
+  capital   | "A"         | "A"
+  accented  | "\u{e9}"    | "\u{e9}"
+  combined  | "e\u{301}"  | "\u{e9}"
+  space     | " "         | " "
+  no_break  | "\u{a0}"    | " "
+  mark      | "\u{200e}"  | ""
+  no_width  | "\u{200b}"  | ""
+  bell      | "\u{7}"     | "\u{fffd}"
+  escape    | "\u{1b}"    | "\u{fffd}"
+  line_2    | "line 2"    | "line 2"
+  line_3    | "line 3"    | "line 3"
+  after_2   | " (line 2)" | " (line 2)"
+  after_3   | " (line 3)" | " (line 3)"
+}
+
+fn as_seen(name: Str) -> Text {
+  var seen: Text = name
+  for piece in Piece.all { seen = seen.replace(piece.typed, piece.seen) }
+  seen.words().list().join(" ")
+}
+
+type Label = List<Piece> where it.size <= 3
+
+test "each row has a name of its own, which leads back to that row" (drawn: List<Label>) {
+  labels = drawn.map(label => label.map(piece => piece.typed).join(""))
+  given = names("name,delay,cost\n" + labels.map(label => "{label},1,2\n").join(""))
+  expect Set.of(given.map(name => as_seen(name))).size == labels.size
+
+  looks = labels.map(label => as_seen(label))
+  for at, name in given {
+    label = labels[at].trim()
+    numbered = "{label} (line {at + 2})"
+    if looks[at] == "" {
+      expect name == "line {at + 2}"
+    } else if looks.count(look => look == looks[at]) > 1 {
+      expect name == numbered
+    } else {
+      expect name == label or (label.contains("line") and name == numbered)
+    }
+  }
+}
+
 test "a batch with a mistake is refused" {
   expect batch_of("") fails :missing_column("delay")
   expect batch_of("name,delay\na,1\n") fails :missing_column("cost")
