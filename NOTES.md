@@ -17,6 +17,7 @@
 6. Each pick on the shortlist adds at least as much volume as any other result would have.
 7. A batch is credited with a tradeoff of its own only if no other batch matches or beats it.
 8. Each row of a batch is counted exactly once, as kept, beaten or unacceptable.
+9. No two results of a batch are shown under the same name.
 
 ## Other rules
 - A result that's worse than the worst acceptable point on any measure is left out of every volume,
@@ -27,9 +28,10 @@
 - Tables follow the order of the file, apart from the shortlist, where a tie goes to the earlier row.
   A table with no rows is left out.
 - The `by` column names the first kept result that beats that row.
-- A result is called `line N` if its name is blank or the first column is a measure. Results that
-  share a name get `(line N)` after it. A name that's already written in one of those forms isn't
-  changed, so it can look the same as another.
+- A result is called `line N` if its name is blank or invisible, or the first column is a measure.
+  A name gets `(line N)` after it if it looks like another row's, with or without that row's line
+  number. Names look alike if they differ only in spacing, invisible characters, which control
+  character they hold or how an accent was typed. Case and alphabet count as differences.
 - Column names are matched by case, in any order, and spaces around names and cells are ignored.
   A measure's name can't contain a comma.
 - One bad score, row of the wrong length or repeated column name refuses the whole run. A file with

@@ -102,7 +102,7 @@ These are only tested:
 - Reading the options, including the default of five picks, and passing the right files, measures
   and count to each report.
 - That a valid file is accepted, and which message an invalid one gets.
-- The names that results are given.
+- The names that results are given, and that no two in a batch look the same.
 - The layout of the reports in src/report.stet: that each proved figure goes in its own row and
   column, and that each share is taken of the right total.
 - The exit codes.

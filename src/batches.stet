@@ -1,6 +1,7 @@
 // Reads a batch of trial results from CSV.
 import csv
 import system
+import unicode
 import ./boxes { Box }
 import ./measures { Measures, box_of, is_acceptable }
 
@@ -88,14 +89,12 @@ fn batch_of_rows(rows: [Row], measures: Measures) -> Batch {
   proved require every row in rows { row.scores.size == measures.size }
   claim is_batch_of(result, rows.map(row => row.scores), measures)
 
-  var label_counts = Map<Text, Int>()
-  for row in rows { label_counts.increment(row.label) }
-
+  names = names_of(rows)
   var batch = Batch { trials: [], rejects: [] }
   for at, row in rows {
     invariant is_batch_of(batch, rows[..at].map(each => each.scores), measures)
 
-    name = row.name(is_label_shared: label_counts[row.label] > 1)
+    name = names[at]
     if box_of(measures, row.scores) is some(box) {
       batch.trials.push(Trial { name, scores: row.scores, box })
     } else {
@@ -106,9 +105,37 @@ fn batch_of_rows(rows: [Row], measures: Measures) -> Batch {
   batch
 }
 
-fn Row.name(self, is_label_shared: Bool) -> Text {
-  if @label.is_empty() { return "line {@line}" }
-  if is_label_shared { "{@label} (line {@line})" } else { @label }
+// A row goes by its label, unless that's blank, or looks like another row's with or without its
+// line number. It then has its own line number, so no two names look the same.
+fn names_of(rows: [Row]) -> List<Text> {
+  claim result.size == rows.size
+
+  looks = rows.map(row => look_of(row.label))
+  var uses = Map<Text, Int>()
+  for at, look in looks {
+    uses.increment(look)
+    uses.increment(numbered(look, rows[at].line))
+  }
+
+  List.filled_by(rows.size, at => {
+    row = rows[at]
+    if looks[at].is_empty() { return numbered("", row.line) }
+    if uses.get(looks[at]) == 1 { row.label } else { numbered(row.label, row.line) }
+  })
+}
+
+fn numbered(label: Str, line: Int) -> Text {
+  if label.is_empty() { "line {line}" } else { "{label} (line {line})" }
+}
+
+// What a reader sees of a label in a table, which replaces control characters.
+fn look_of(label: Text) -> Text {
+  var visible = ""
+  for char in unicode.format_table([[label]], []).chars {
+    if not unicode.is_default_ignorable(char) { visible.push_char(char) }
+  }
+
+  unicode.words(unicode.nfc(visible)).join(" ")
 }
 
 fn read_rows(text: Str, measures: Measures) -> List<Row> {
