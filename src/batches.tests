@@ -12,6 +12,10 @@ test "columns are found by name, and the others are ignored" {
   }
 }
 
+test "any number of columns may have blank headings" {
+  expect names("name, delay, cost, , \na, 1, 2, , \n") == ["a"]
+}
+
 test "a header alone is an empty batch" {
   expect batch_of("delay,cost\n") == Batch { trials: [], rejects: [] }
 }
