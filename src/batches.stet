@@ -40,6 +40,37 @@ spec fn records_in(text: Str) -> List<List<List<u8>>> {
   csv.table_of(csv.without_bom(text, true), ',')
 }
 
+// Headings that aren't blank are all different, and each measure has one.
+spec fn is_valid_header(header: [List<u8>], measures: Measures) -> Bool {
+  (every column, heading in header {
+    every earlier in 0..column {
+      heading.trim() == "" or header[earlier].trim() != heading.trim()
+    }
+  })
+    and every measure in measures {
+      any heading in header { heading.trim() == measure.name }
+    }
+}
+
+// There's a cell for each heading, and a 64-bit whole number under each measure's.
+spec fn is_valid_record(record: [List<u8>], header: [List<u8>], measures: Measures) -> Bool {
+  record.size == header.size and every measure in measures {
+    any column, heading in header {
+      heading.trim() == measure.name
+        and parsed_int(record[column].trim()) is some(score)
+        and Int.min_value() <= score <= Int.max_value()
+    }
+  }
+}
+
+spec fn is_valid_file(text: Str, measures: Measures) -> Bool {
+  records = records_in(text)
+  csv.is_table(csv.without_bom(text, true), ',', system.no_limit)
+    and records.size > 0
+    and is_valid_header(records[0], measures)
+    and every at in 1..records.size { is_valid_record(records[at], records[0], measures) }
+}
+
 // Each score is the number in the column that's headed by its measure's name.
 spec fn are_scores_in(
   scores: [Int],
@@ -74,6 +105,7 @@ spec fn is_batch_of(batch: Batch, rows: [List<Int>], measures: Measures) -> Bool
 
 pub fn parse(text: Str, measures: Measures) -> Batch {
   claim terminates
+  claim succeeds == is_valid_file(text, measures)
   claim if succeeds {
     read_rows(text, measures) returns rows
       and are_rows_in(rows, records_in(text), measures)
@@ -139,6 +171,7 @@ fn look_of(label: Text) -> Text {
 }
 
 fn read_rows(text: Str, measures: Measures) -> List<Row> {
+  claim succeeds == is_valid_file(text, measures)
   claim if succeeds { are_rows_in(result, records_in(text), measures) }
 
   spec records = records_in(text)

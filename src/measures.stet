@@ -2,7 +2,8 @@
 import ./boxes { Box, max_axes }
 
 pub type Better = lower | higher
-pub data Measure { name: Text, worst: Int, better: Better = :lower }
+type Name = Text where not it.is_empty()
+pub data Measure { name: Name, worst: Int, better: Better = :lower }
 pub type Measures = List<Measure> where 2 <= it.size <= max_axes
 
 spec fn is_no_worse(measure: Measure, score: Int, other: Int) -> Bool {
@@ -100,7 +101,7 @@ pub fn parse(worst: [Text], maximize: [Text]) -> Measures {
 fn parse_measure(item: Str) -> Measure? {
   (name, some(worst)) = item.cut_last('=') else return none
   if name.is_blank() { return none }
-  Measure { name: name.trim(), worst: try worst.trim().to_int() }
+  Measure { name: try Name.of(name.trim()), worst: try worst.trim().to_int() }
 }
 
 fn comma_separated(values: [Text]) -> List<Text> {
