@@ -32,9 +32,9 @@
   A name gets `(line N)` after it if it looks like another row's, with or without that row's line
   number. Names look alike if they differ only in spacing, invisible characters, which control
   character they hold or how an accent was typed. Case and alphabet count as differences.
-- Column names are matched by case, in any order, and spaces around names and cells are ignored.
-  A measure's name can't contain a comma.
-- One bad score, row of the wrong length or repeated column name refuses the whole run. A file with
-  only a header is an empty batch.
+- Column names are matched by case, in any order, and spaces around names and cells are ignored,
+  except that none may stand outside a quoted cell. A measure's name can't contain a comma.
+- One bad score, row of the wrong length or repeated column name refuses the whole run. Blank
+  headings may repeat, and empty lines are skipped. A file with only a header is an empty batch.
 - Shares are rounded to 0.1%, but show as `<0.1%` or `>99.9%` rather than round to nothing or
   everything. A share of no volume is `-`.

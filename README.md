@@ -73,6 +73,8 @@ that size that we could devise took about ten seconds on four cores.
 ## What's proved, and what's tested
 These are proved for every batch. "Volume" means the number of unit cells that lie in at least one
 box, as src/cells.stet defines it.
+- A UTF-8 file is accepted exactly when it's well-formed CSV, no heading repeats unless it's blank,
+  each measure has a column, and each row has the header's length and a 64-bit score for each measure.
 - If a file is accepted, each row after its header is counted exactly once, as acceptable or not.
   Each of its scores is the number in that measure's column.
 - A result has a box exactly when all its scores are acceptable, and otherwise the measures that it
@@ -101,7 +103,7 @@ takes. The depth of the stack is checked at run time.
 These are only tested:
 - Reading the options, including the default of five picks, and passing the right files, measures
   and count to each report.
-- That a valid file is accepted, and which message an invalid one gets.
+- Which message an invalid file gets.
 - The names that results are given, and that no two in a batch look the same.
 - The layout of the reports in src/report.stet: that each proved figure goes in its own row and
   column, and that each share is taken of the right total.

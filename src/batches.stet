@@ -174,18 +174,22 @@ fn read_rows(text: Str, measures: Measures) -> List<Row> {
   claim succeeds == is_valid_file(text, measures)
   claim if succeeds { are_rows_in(result, records_in(text), measures) }
 
+  // A named_reader would look for repeated headings before they're trimmed, and refuse blank ones.
   spec records = records_in(text)
-  var reader = csv.named_reader(text, ',')
-  proof csv.table_splits_at_first_record(reader.names, csv.without_bom(text, true), ',')
-  spec headings = reader.names
-  reader.rename_columns(name => name.trim())
-  prove reader.names.size == headings.size
+  var reader = csv.reader(text, ',')
+  if not reader.next() { fail BadBatch.missing_column(measures[0].name) }
+  headings: List<Text> = reader.row.map(heading => heading.trim())
+  prove are_headings_in(headings, records[0])
+  if has_repeat(headings) {
+    fail csv.ParseError { line: reader.line, kind: :duplicate_column }
+  }
+
   columns = measures.map(measure => {
-    reader.names.find(measure.name) else fail BadBatch.missing_column(measure.name)
+    headings.find(measure.name) else fail BadBatch.missing_column(measure.name)
   })
 
   var rows = List<Row>()
-  prove records.size > 0 and records[0].size == reader.names.size
+  prove is_valid_header(records[0], measures)
   prove columns.size == measures.size
   prove every axis, column in columns {
     0 <= column < records[0].size and records[0][column].trim() == measures[axis].name
@@ -194,16 +198,24 @@ fn read_rows(text: Str, measures: Measures) -> List<Row> {
   while reader.next() {
     invariant reader.separator_byte() == ','
       and not reader.is_exact()
-      and reader.names.size == records[0].size
+      and not reader.has_failed()
+      and reader.names.is_empty()
+      and reader.max_cells == system.no_limit
+    invariant csv.is_table(reader.remaining(), ',', system.no_limit)
+      == csv.is_table(csv.without_bom(text, true), ',', system.no_limit)
     invariant rows.size < records.size
       and csv.table_of(reader.remaining(), ',') == records[rows.size + 1..]
     invariant every at, row in rows {
       are_scores_in(row.scores, records[at + 1], records[0], measures)
     }
 
+    if reader.row.size != headings.size {
+      fail csv.ParseError { line: reader.line, kind: :wrong_cell_count }
+    }
+
     scores = columns.map(column => {
       cell = reader.row[column].trim()
-      cell.to_int() else fail BadBatch.bad_score(reader.line, reader.names[column], cell)
+      cell.to_int() else fail BadBatch.bad_score(reader.line, headings[column], cell)
     })
 
     // The first column labels the rows, unless it's a measure.
@@ -212,4 +224,20 @@ fn read_rows(text: Str, measures: Measures) -> List<Row> {
   }
 
   rows
+}
+
+spec fn are_headings_in(headings: [Text], header: [List<u8>]) -> Bool {
+  headings.size == header.size and every at, heading in headings { header[at].trim() == heading }
+}
+
+// Blank headings may repeat.
+fn has_repeat(headings: [Text]) -> Bool {
+  claim result == any at, heading in headings { heading != "" and headings[..at].has(heading) }
+
+  var seen = Set<Text>()
+  for heading in headings {
+    if not heading.is_empty() and not seen.add(heading) { return true }
+  }
+
+  false
 }
