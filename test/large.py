@@ -53,14 +53,20 @@ def check_lattice():
     assert len(designs(lines)) == 969
 
 
-def check_sphere():
-    """Takes 400 points on a sphere, where no scores tie, as two batches."""
+def sphere(count):
+    """Returns points on a sphere, where no scores tie."""
     random.seed(1)
-    worst = 2 * 10**18
     points = []
-    for _ in range(400):
+    for _ in range(count):
         direction = [abs(random.gauss(0, 1)) for _ in range(4)]
         points.append(tuple(int(x / math.hypot(*direction) * 1e18) for x in direction))
+    return points
+
+
+def check_sphere():
+    """Takes 400 points as two batches."""
+    worst = 2 * 10**18
+    points = sphere(400)
     save("left", points[:200])
     save("right", points[200:])
     both, left, right = (sliced_volume(part, worst) for part in (points, points[:200], points[200:]))
@@ -72,5 +78,26 @@ def check_sphere():
     assert len(designs(lines)) == 400
 
 
+def timed(*arguments):
+    """Returns the lines and the seconds of CPU time, which other load and more cores hardly change."""
+    before = os.times().children_user
+    lines = run(2 * 10**18, *arguments)
+    return lines, os.times().children_user - before
+
+
+def check_split(points, count):
+    """Comparing the points as `count` batches costs about what measuring them as one does."""
+    save("whole", points)
+    files = [f"part{at}" for at in range(count)]
+    for at, name in enumerate(files):
+        save(name, points[at::count])
+
+    whole, whole_seconds = timed("volume", "whole")
+    parts, parts_seconds = timed("compare", *files)
+    assert parts[0] == ["combined", *whole[0]]
+    assert parts_seconds < 10 * whole_seconds + 0.5, (count, parts_seconds, whole_seconds)
+
+
 check_lattice()
 check_sphere()
+check_split(sphere(900), 300)
