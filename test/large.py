@@ -63,6 +63,13 @@ def sphere(count):
     return points
 
 
+def two_walls(count):
+    """Returns points whose union has very many corners, which makes it slow to measure."""
+    half = count // 2
+    wall = [(at, half - at, count + half - at, count + at) for at in range(half)]
+    return wall + [(c, d, a, b) for a, b, c, d in wall]
+
+
 def check_sphere():
     """Takes 400 points as two batches."""
     worst = 2 * 10**18
@@ -95,9 +102,14 @@ def check_split(points, count):
     whole, whole_seconds = timed("volume", "whole")
     parts, parts_seconds = timed("compare", *files)
     assert parts[0] == ["combined", *whole[0]]
+    if count == len(points):
+        # A batch of one covers alone just what that result does among all of them.
+        assert [line[4] for line in parts[2 : 2 + count]] == [line[5] for line in designs(whole)]
     assert parts_seconds < 10 * whole_seconds + 0.5, (count, parts_seconds, whole_seconds)
 
 
 check_lattice()
 check_sphere()
-check_split(sphere(900), 300)
+for points in sphere(900), two_walls(300):
+    for count in 2, 30, len(points) // 3, len(points):
+        check_split(points, count)
