@@ -55,13 +55,37 @@ pub fn summarize(batches: [Batch]) -> Summary {
     rivals_are_the_rest(batches, at)
   }
 
-  Summary {
-    combined: front.total_volume(pooled(batches)),
-    standings: List.filled_by(
-      batches.size,
-      at => standing(batches[at].trials, rivals_of(batches, at)),
-    ),
+  Summary { combined: front.total_volume(pooled(batches)), standings: standings_of(batches) }
+}
+
+fn standings_of(batches: [Batch]) -> List<Standing> {
+  claim result.size == batches.size
+  claim every at, each in result {
+    is_standing(each, batches[at].trials, trials_in(batches.without(at)))
   }
+
+  // A beaten rival makes no difference, so each batch drops its own just once, before it's pooled.
+  fronts = batches.map(batch => without_beaten(batch))
+  var standings = List<Standing>()
+  for at, batch in batches {
+    found = standing(batch.trials, rivals_of(fronts, at))
+    proof fronts_match_as_much(batches, fronts, at)
+    proof only_the_best_rivals_matter(
+      found,
+      batch.trials,
+      trials_in(fronts.without(at)),
+      trials_in(batches.without(at)),
+    )
+    standings.push(found)
+  }
+
+  standings
+}
+
+fn without_beaten(batch: Batch) -> Batch {
+  claim match_each_other(result.trials, batch.trials)
+
+  Batch { trials: front.unbeaten(batch.trials), rejects: [] }
 }
 
 fn pooled(batches: [Batch]) -> List<Trial> {
@@ -78,15 +102,22 @@ fn rivals_of(batches: [Batch], ours: Size) -> List<Trial> {
   pooled(batches[..ours]) + pooled(batches[ours + 1..])
 }
 
-fn standing(ours: [Trial], rivals: [Trial]) -> Standing {
-  claim result.volume.value() == cells_of(ours)
-  claim result.alone.value() == cells_of(rivals + ours) - cells_of(rivals)
-  claim are_the_offers(result.offers, ours, rivals)
+spec fn is_standing(standing: Standing, ours: [Trial], rivals: [Trial]) -> Bool {
+  standing.volume.value() == cells_of(ours)
+    and standing.alone.value() == cells_of(rivals + ours) - cells_of(rivals)
+    and are_the_offers(standing.offers, ours, rivals)
+}
 
+fn standing(ours: [Trial], rivals: [Trial]) -> Standing {
+  claim is_standing(result, ours, rivals)
+
+  offers = offered_alone(ours, rivals)
+  offered = offers.map(offer => offer.trial)
+  proof offers_cover_the_rest(offers, ours, rivals)
   Standing {
     volume: front.total_volume(ours),
-    alone: front.total_volume(rivals + ours).sub(front.total_volume(rivals)),
-    offers: offered_alone(ours, rivals),
+    alone: volume.added_together(boxes_of(offered), boxes_of(rivals)),
+    offers,
   }
 }
 
@@ -110,13 +141,12 @@ spec fn are_the_offers(offers: [Offer], ours: [Trial], rivals: [Trial]) -> Bool 
 fn offered_alone(ours: [Trial], rivals: [Trial]) -> List<Offer> {
   claim are_the_offers(result, ours, rivals)
 
-  best_rivals = front.unbeaten(rivals)
-  unmatched = front.unbeaten(ours)
-    .filter(trial => not best_rivals.any(rival => rival.box.contains(trial.box)))
+  unmatched =
+    front.unbeaten(ours).filter(trial => not rivals.any(rival => rival.box.contains(trial.box)))
   prove unmatched == front_of(ours).filter(trial => not is_matched(trial, rivals)) by {
     filter_same(
       front_of(ours),
-      trial => not best_rivals.any(rival => rival.box.contains(trial.box)),
+      trial => not rivals.any(rival => rival.box.contains(trial.box)),
       trial => not is_matched(trial, rivals),
     )
   }
@@ -126,11 +156,9 @@ fn offered_alone(ours: [Trial], rivals: [Trial]) -> List<Offer> {
     if is_ours_alone(trial, ours, rivals) { unmatched.has(trial) }
   }
 
-  rival_boxes = boxes_of(best_rivals)
+  rival_boxes = boxes_of(rivals)
   prove every trial in unmatched {
     cells.gain(trial.box, rival_boxes, max_axes) == cells_of(rivals + [trial]) - cells_of(rivals)
-  } by {
-    only_the_best_rivals_matter(trial, best_rivals, rivals)
   }
 
   parallel.map(unmatched, trial => Offer { trial, adds: volume.added(trial.box, rival_boxes) })

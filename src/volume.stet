@@ -1,6 +1,7 @@
 // The exact volume of a union of boxes, by a form of the WFG algorithm (While, Bradstreet and
 // Barone, 2012), which takes away one axis at each level of recursion.
 import big { Integer }
+import parallel
 import ./boxes { Axes, Axis, Box, max_axes }
 import ./cells { are_within }
 
@@ -50,6 +51,23 @@ pub fn added(box: Box, others: [Box], axes: Axes = max_axes) -> Integer {
   proof cells.inclusion_exclusion(box, others, axes)
   overlaps = others.map(other => other.overlap(box))
   box.volume(axes).sub(union(overlaps, axes))
+}
+
+// Returns the volume that at least one of `boxes` covers, and none of the others do. It measures
+// each of `boxes` in turn, and never the whole union of the others.
+pub fn added_together(boxes: [Box], others: [Box]) -> Integer {
+  claim result.value() == cells.count(others + boxes, max_axes) - cells.count(others, max_axes)
+
+  gains = parallel.filled_by(boxes.size, at => added(boxes[at], others + boxes[..at]))
+  var total = Integer.from_int(0)
+  for at, gain in gains {
+    invariant total.value()
+      == cells.count(others + boxes[..at], max_axes) - cells.count(others, max_axes)
+
+    total = total.add(gain)
+  }
+
+  total
 }
 
 // For speed, this drops the bases that the new one hides, and keeps the rest in the order that the

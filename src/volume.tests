@@ -31,3 +31,8 @@ test "volumes match a count of cells" (points: List<Point>) {
     expect added(first, all[1..]).to_int() == count_cells(trials) - count_cells(trials[1..])
   }
 }
+
+test "what boxes add together matches a count of cells" (a: List<Point>, b: List<Point>) {
+  expect added_together(boxes_of(trials_of(a)), boxes_of(trials_of(b))).to_int()
+    == count_cells(trials_of(a + b)) - count_cells(trials_of(b))
+}

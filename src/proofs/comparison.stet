@@ -1,15 +1,64 @@
 part of comparison
 
-proof fn only_the_best_rivals_matter(trial: Trial, best: [Trial], rivals: [Trial]) {
-  require every rival in best { rivals.has(rival) }
-  require every rival in rivals { is_matched(rival, best) }
-  claim cells.gain(trial.box, best.map(rival => rival.box), max_axes)
-    == cells_of(rivals + [trial]) - cells_of(rivals)
+spec fn match_each_other(a: [Trial], b: [Trial]) -> Bool {
+  (every trial in a { is_matched(trial, b) }) and every trial in b { is_matched(trial, a) }
+}
 
-  matching_covers_as_much(best, rivals)
-  matching_covers_as_much(rivals, best)
-  matching_covers_as_much(best + [trial], rivals + [trial])
-  matching_covers_as_much(rivals + [trial], best + [trial])
+proof fn same_volume(a: [Trial], b: [Trial]) {
+  require match_each_other(a, b)
+  claim cells_of(a) == cells_of(b)
+
+  matching_covers_as_much(a, b)
+  matching_covers_as_much(b, a)
+}
+
+proof fn fronts_match_as_much(batches: [Batch], fronts: [Batch], ours: Int) {
+  require fronts.size == batches.size, 0 <= ours < batches.size
+  require every at, batch in batches { match_each_other(fronts[at].trials, batch.trials) }
+  claim match_each_other(trials_in(fronts.without(ours)), trials_in(batches.without(ours)))
+
+  pools_match(fronts.without(ours), batches.without(ours))
+}
+
+proof fn pools_match(a: [Batch], b: [Batch]) {
+  require a.size == b.size, every at in 0..a.size { match_each_other(a[at].trials, b[at].trials) }
+  claim match_each_other(trials_in(a), trials_in(b))
+}
+
+proof fn only_the_best_rivals_matter(
+  found: Standing,
+  ours: [Trial],
+  best: [Trial],
+  rivals: [Trial],
+) {
+  require match_each_other(best, rivals), is_standing(found, ours, best)
+  claim is_standing(found, ours, rivals)
+
+  same_volume(best, rivals)
+  same_volume(best + ours, rivals + ours)
+  prove every trial: Trial { is_matched(trial, best) == is_matched(trial, rivals) }
+  filter_same(
+    front_of(ours),
+    trial => not is_matched(trial, best),
+    trial => not is_matched(trial, rivals),
+  )
+  prove every offer in found.offers {
+    cells_of(best + [offer.trial]) == cells_of(rivals + [offer.trial])
+  } by {
+    same_volume(best + [offer.trial], rivals + [offer.trial])
+  }
+}
+
+// Whatever a batch doesn't offer is matched by one of its offers, or by a rival.
+proof fn offers_cover_the_rest(offers: [Offer], ours: [Trial], rivals: [Trial]) {
+  require are_the_offers(offers, ours, rivals)
+  require match_each_other(front_of(ours), ours)
+
+  spec offered = offers.map(offer => offer.trial)
+  claim cells_of(rivals + offered) == cells_of(rivals + ours)
+
+  prove every trial in front_of(ours) { is_matched(trial, rivals + offered) }
+  same_volume(rivals + offered, rivals + ours)
 }
 
 proof fn rivals_are_the_rest(batches: [Batch], ours: Int) {
