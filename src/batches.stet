@@ -92,7 +92,7 @@ spec fn are_rows_in(rows: [Row], records: [List<List<u8>>], measures: Measures) 
 }
 
 // Each row of scores is one trial or one reject, in order, and a trial has the box of its scores.
-spec fn is_batch_of(batch: Batch, rows: [List<Int>], measures: Measures) -> Bool {
+pub spec fn is_batch_of(batch: Batch, rows: [List<Int>], measures: Measures) -> Bool {
   batch.trials.map(trial => trial.scores) == rows.filter(row => is_acceptable(measures, row))
     and batch.rejects.map(reject => reject.scores)
       == rows.filter(row => not is_acceptable(measures, row))

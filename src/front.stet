@@ -3,9 +3,10 @@ part proofs/front
 
 import big { Integer }
 import parallel
-import ./batches { Trial, boxes_of }
+import ./batches { Batch, Trial, boxes_of, is_batch_of }
 import ./boxes { max_axes }
 import ./cells
+import ./measures { Measures }
 import ./volume
 
 pub spec fn is_beaten(trial: Trial, trials: [Trial]) -> Bool {
@@ -60,24 +61,36 @@ pub fn total_volume(trials: [Trial]) -> Integer {
   volume.union(boxes_of(kept))
 }
 
-pub proof fn adding_never_lowers_the_total(before: [Trial], after: [Trial]) {
-  require every trial in before { after.has(trial) }
-  claim total_volume(before).value() <= total_volume(after).value()
+// These two are about rows of scores, and not trials, since a new row can change the others' names.
+// It may go anywhere in the file, and needn't be acceptable.
+pub proof fn adding_never_lowers_the_total(
+  measures: Measures,
+  rows: [List<Int>],
+  more_rows: [List<Int>],
+  before: Batch,
+  after: Batch,
+) {
+  require is_batch_of(before, rows, measures), is_batch_of(after, more_rows, measures)
+  require every row in rows { more_rows.has(row) }
+  claim total_volume(before.trials).value() <= total_volume(after.trials).value()
 
-  matching_covers_as_much(before, after)
+  more_rows_cover_as_much(measures, rows, more_rows, before, after)
 }
 
-// A duplicate may have another name, and may go anywhere in the batch.
-pub proof fn duplicates_never_change_the_total(before: [Trial], after: [Trial]) {
-  require every trial in before { after.has(trial) }
-  require every trial in after {
-    any original in before { original.box == trial.box }
-  }
+pub proof fn duplicates_never_change_the_total(
+  measures: Measures,
+  rows: [List<Int>],
+  more_rows: [List<Int>],
+  before: Batch,
+  after: Batch,
+) {
+  require is_batch_of(before, rows, measures), is_batch_of(after, more_rows, measures)
+  require every row in rows { more_rows.has(row) }
+  require every row in more_rows { rows.has(row) }
+  claim total_volume(before.trials).value() == total_volume(after.trials).value()
 
-  claim total_volume(before).value() == total_volume(after).value()
-
-  matching_covers_as_much(before, after)
-  matching_covers_as_much(after, before)
+  more_rows_cover_as_much(measures, rows, more_rows, before, after)
+  more_rows_cover_as_much(measures, more_rows, rows, after, before)
 }
 
 // `unique` is the volume that no other kept trial covers.

@@ -7,6 +7,23 @@ pub proof fn matching_covers_as_much(worse: [Trial], better: [Trial]) {
   cells.grows(worse.map(trial => trial.box), better.map(trial => trial.box), max_axes)
 }
 
+proof fn more_rows_cover_as_much(
+  measures: Measures,
+  rows: [List<Int>],
+  more_rows: [List<Int>],
+  before: Batch,
+  after: Batch,
+) {
+  require is_batch_of(before, rows, measures), is_batch_of(after, more_rows, measures)
+  require every row in rows { more_rows.has(row) }
+  claim cells_of(before.trials) <= cells_of(after.trials)
+
+  prove every trial in before.trials { before.trials.map(each => each.scores).has(trial.scores) }
+  prove every trial in before.trials { after.trials.map(each => each.scores).has(trial.scores) }
+
+  matching_covers_as_much(before.trials, after.trials)
+}
+
 spec fn unique_cells(trials: [Trial], at: Int) -> Int {
   require 0 <= at < trials.size
 
