@@ -86,7 +86,7 @@ box, as src/cells.stet defines it.
 - An acceptable result is discarded exactly when another beats it, and discarding loses no volume.
   Each one is either kept or beaten, in the order of the file, and a beaten one's `by` is the first
   kept result that beats it.
-- The shortlist never contains a beaten result. Each pick adds something, and at least as much as any
+- No row of the file beats a result on the shortlist. Each pick adds something, and as much as any
   other result would, and a tie goes to the earliest kept row. The list is never longer than was
   asked, and is shorter only if it covers the batch's whole volume.
 - Each batch is compared with all of the others. The tradeoffs that it offers alone are exactly its

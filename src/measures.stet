@@ -58,6 +58,13 @@ pub fn failed_by(measures: Measures, scores: [Int]) -> List<Text> {
   names
 }
 
+pub spec fn scores_beat(measures: Measures, a: [Int], b: [Int]) -> Bool {
+  a != b
+    and a.size == measures.size
+    and b.size == measures.size
+    and every axis, measure in measures { is_no_worse(measure, a[axis], b[axis]) }
+}
+
 // The other modules compare boxes. This says what that means for the scores.
 pub proof fn boxes_compare_as_scores_do(measures: Measures, a: [Int], b: [Int]) {
   require a.size == measures.size, b.size == measures.size

@@ -2,10 +2,11 @@
 part proofs/shortlist
 
 import big { Integer }
-import ./batches { Trial }
+import ./batches { Batch, Trial, is_batch_of }
 import ./boxes { Box, max_axes }
 import ./cells
 import ./front { cells_of, front_of, is_beaten, is_matched }
+import ./measures { Measures, boxes_compare_as_scores_do, is_acceptable, scores_beat }
 import ./volume
 
 // `covered` is the volume of this pick together with those before it.
@@ -65,6 +66,24 @@ pub fn summarize(trials: [Trial], count: Int) -> Summary {
   }
 
   Summary { covered: covered_by(picks), total: front.total_volume(trials), picks }
+}
+
+// The other claims compare boxes, and so leave out the rows that have none.
+pub proof fn no_row_beats_a_pick(measures: Measures, rows: [List<Int>], batch: Batch, count: Int) {
+  require is_batch_of(batch, rows, measures), count >= 0
+  claim if summarize(batch.trials, count) returns summary {
+    every pick in summary.picks {
+      every row in rows { not scores_beat(measures, row, pick.trial.scores) }
+    }
+  }
+
+  prove every trial in batch.trials {
+    every row in rows {
+      if scores_beat(measures, row, trial.scores) { is_beaten(trial, batch.trials) }
+    }
+  } by {
+    beaten_by_a_row(measures, rows, batch, trial, row)
+  }
 }
 
 spec fn are_running_totals(picks: [Pick]) -> Bool {

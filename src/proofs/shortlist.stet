@@ -31,3 +31,22 @@ proof fn front_gains_most(trials: [Trial], kept: [Trial], chosen: [Box]) {
     cells.grows(chosen + [trial.box], chosen + [better.box], max_axes)
   }
 }
+
+// A row that beats an acceptable one is acceptable too, and so has a box.
+proof fn beaten_by_a_row(
+  measures: Measures,
+  rows: [List<Int>],
+  batch: Batch,
+  trial: Trial,
+  row: List<Int>,
+) {
+  require is_batch_of(batch, rows, measures), batch.trials.has(trial), rows.has(row)
+  claim if scores_beat(measures, row, trial.scores) { is_beaten(trial, batch.trials) }
+
+  if scores_beat(measures, row, trial.scores) {
+    prove is_acceptable(measures, trial.scores)
+    prove is_acceptable(measures, row)
+    prove batch.trials.map(each => each.scores).has(row)
+    boxes_compare_as_scores_do(measures, row, trial.scores)
+  }
+}
