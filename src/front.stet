@@ -90,6 +90,8 @@ pub proof fn duplicates_never_change_the_total(
   claim total_volume(before.trials).value() == total_volume(after.trials).value()
 
   more_rows_cover_as_much(measures, rows, more_rows, before, after)
+
+  // It holds the other way round too, so the totals are equal.
   more_rows_cover_as_much(measures, more_rows, rows, after, before)
 }
 

@@ -6,7 +6,7 @@ import ./batches { Batch, Trial, is_batch_of }
 import ./boxes { Box, max_axes }
 import ./cells
 import ./front { cells_of, front_of, is_beaten, is_matched }
-import ./measures { Measures, boxes_compare_as_scores_do, is_acceptable, scores_beat }
+import ./measures { Measures, scores_beat }
 import ./volume
 
 // `covered` is the volume of this pick together with those before it.

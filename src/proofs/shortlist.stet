@@ -44,9 +44,6 @@ proof fn beaten_by_a_row(
   claim if scores_beat(measures, row, trial.scores) { is_beaten(trial, batch.trials) }
 
   if scores_beat(measures, row, trial.scores) {
-    prove is_acceptable(measures, trial.scores)
-    prove is_acceptable(measures, row)
     prove batch.trials.map(each => each.scores).has(row)
-    boxes_compare_as_scores_do(measures, row, trial.scores)
   }
 }
