@@ -7,6 +7,11 @@
 - **Do discarded results count against a unique contribution?** Here they don't, since the spec
   discards them first. A contribution is the volume that no other *kept* result covers. So deleting a
   row can cost less than its contribution, if a result that it had beaten takes its place.
+- **Should `compare` refuse a file that's named twice?** Here it counts as two batches, so each is
+  the other's rival and neither offers anything alone. That's easy to do by accident, as in
+  `compare new.csv *.csv`. It could be refused, or counted once.
+- **Is a result that sits on the worst point's edge a tradeoff that a batch offers alone?** Here it
+  is, if no other batch matches it, though it adds 0. It could be left out, as on the shortlist.
 
 ## Rules that must always hold
 1. The volume is exact, however large, and space that several results cover is counted once.

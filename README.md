@@ -64,16 +64,16 @@ the other batches. Those can overlap, so they needn't sum to `alone`.
     tuned                           35     180    20  35,250
     streamed                        85      40    15  22,500
 
-The exit code is 1 for a batch that can't be read, 2 for a bad command line and 3 for lost output.
-It's 141 if the reader of a pipe goes away, as with `| head`.
+The exit code is 1 for a batch that can't be read, 2 for a bad command line and 3 for a report that
+can't be written (101 if it's the help). It's 141 if the reader of a pipe goes away, as with `| head`.
 
-A thousand unbeaten results on four measures usually take under a second. The slowest batches of
-that size that we could devise took about ten seconds on four cores.
+A thousand unbeaten results on four measures usually take under a second, however many files they
+come in. The slowest batches of that size that we could devise took about ten seconds on four cores.
 
 ## What's proved, and what's tested
 These are proved for every batch. "Volume" means the number of unit cells that lie in at least one
 box, as src/cells.stet defines it.
-- A UTF-8 file is accepted exactly when it's well-formed CSV, no heading repeats unless it's blank,
+- A file's text is accepted exactly when it's well-formed CSV, no heading repeats unless it's blank,
   each measure has a column, and each row has the header's length and a 64-bit score for each measure.
 - If a file is accepted, each row after its header is counted exactly once, as acceptable or not.
   Each of its scores is the number in that measure's column.
@@ -86,9 +86,9 @@ box, as src/cells.stet defines it.
 - An acceptable result is discarded exactly when another beats it, and discarding loses no volume.
   Each one is either kept or beaten, in the order of the file, and a beaten one's `by` is the first
   kept result that beats it.
-- No row of the file beats a result on the shortlist. Each pick adds something, and as much as any
-  other result would, and a tie goes to the earliest kept row. The list is never longer than was
-  asked, and is shorter only if it covers the batch's whole volume.
+- No row of the file beats a result on the shortlist. Each pick adds something, and at least as much
+  as any other result would, and a tie goes to the earliest kept row. The list is never longer than
+  was asked, and is shorter only if it covers the batch's whole volume.
 - Each batch is compared with all of the others. The tradeoffs that it offers alone are exactly its
   kept results that no other batch matches or beats, once each and in order.
 - A volume is written with all of its digits. A share is rounded to the nearest 0.1%, except that it's
@@ -103,7 +103,7 @@ takes. The depth of the stack is checked at run time.
 These are only tested:
 - Reading the options, including the default of five picks, and passing the right files, measures
   and count to each report.
-- Which message an invalid file gets.
+- Reading a file as UTF-8, and which message an invalid one gets.
 - The names that results are given, and that no two in a batch look the same.
 - The layout of the reports in src/report.stet: that each proved figure goes in its own row and
   column, and that each share is taken of the right total.
@@ -113,4 +113,4 @@ The tests run all three commands on generated batches, and compare all that they
 padding, with a model that lists every cell (src/model.tests). Those have up to 12 rows and two to
 four measures, any of which may be maximized, and `compare` gets two to four of them. Fixed examples
 check the padding, and test/large.py checks batches of hundreds against a formula and a second
-algorithm.
+algorithm. It also checks that `compare` stays quick when the results come in hundreds of files.
