@@ -115,6 +115,108 @@ test "a batch is compared with all of the others, and not just its neighbors" wi
   })
 }
 
+test "a file that's named twice is one batch, and isn't its own rival" with scenarios {
+  with_tool(() => {
+    write_file(
+      "autumn.csv",
+      """
+        design,delay,memory,cost
+        tuned,35,180,20
+        lean,70,100,10
+        mirrored,25,450,35
+        streamed,85,40,15
+        """,
+    )
+    write_file(
+      "spring.csv",
+      """
+        design,delay,memory,cost
+        cached,20,400,30
+        balanced,40,200,20
+        lean,70,100,10
+        sharded,30,250,35
+        naive,80,300,25
+        batched,120,50,5
+        """,
+    )
+    files = "autumn.csv autumn.csv spring.csv"
+    expect run_command("compare {files} --worst delay=100,memory=500,cost=40") == printed("""
+      combined volume: 625,250
+
+      batch       results   volume  share   alone
+      autumn.csv        4  609,000  97.4%  57,750
+      spring.csv        6  567,500  90.8%  16,250
+
+      only in autumn.csv  delay  memory  cost    adds
+      tuned                  35     180    20  35,250
+      streamed               85      40    15  22,500
+
+      only in spring.csv  delay  memory  cost    adds
+      cached                 20     400    30  12,500
+      sharded                30     250    35   5,000
+      """)
+  })
+}
+
+const quick_batch = "design,delay,cost\nfast,2,8\neven,5,5\n"
+const cheap_batch = "design,delay,cost\ncheap,8,1\nsame,5,5\n"
+
+test "a batch keeps the place where it was first named" with scenarios {
+  with_tool(() => {
+    write_file("a.csv", quick_batch)
+    write_file("b.csv", cheap_batch)
+    files = "b.csv - a.csv a.csv b.csv b.csv"
+    input = "design,delay,cost\nquick,0,9\n"
+    expect run_command("compare {files} --worst delay=10,cost=10", input) == printed("""
+      combined volume: 41
+
+      batch  results  volume  share  alone
+      b.csv        2      33  80.5%      8
+      -            1      10  24.4%      2
+      a.csv        2      31  75.6%      3
+
+      only in b.csv  delay  cost  adds
+      cheap              8     1     8
+
+      only in -  delay  cost  adds
+      quick          0     9     2
+
+      only in a.csv  delay  cost  adds
+      fast               2     8     3
+      """)
+  })
+}
+
+test "a copy of a file, or another spelling of its name, is a rival" with scenarios {
+  with_tool(() => {
+    write_file("a.csv", quick_batch)
+    write_file("copy.csv", quick_batch)
+    other = each("copy.csv", ".//a.csv")
+    expect run_command("compare a.csv {other} a.csv --worst delay=10,cost=10") == printed("""
+      combined volume: 31
+
+      batch     results  volume   share  alone
+      a.csv           2      31  100.0%      0
+      {other}        2      31  100.0%      0
+      """)
+  })
+}
+
+test "repeats don't make up two batches, and standard input can't be repeated" with scenarios {
+  with_tool(() => {
+    write_file("a.csv", quick_batch)
+    for files in ["", "-", "a.csv a.csv", "a.csv a.csv a.csv"] {
+      expect run_command("compare {files} --worst delay=10,cost=10")
+        == refused(2, "FILES: must name at least two batches (see --help)")
+    }
+
+    for files in ["- - -", "- a.csv -", "a.csv - first -"] {
+      expect run_command("compare {files} --worst delay=10,cost=10", cheap_batch)
+        == refused(2, "FILES: can name standard input only once (see --help)")
+    }
+  })
+}
+
 test "a measure can be maximized" with scenarios {
   with_tool(() => {
     input = "name,rate,cost\na,9,4\nb,8,4\nc,1,11\n"
