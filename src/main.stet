@@ -48,7 +48,19 @@ fn read_batch(file: cli.FileOrDash, measures: Measures) -> Batch {
   batches.parse(text, measures) catch e { fail BadInput { message: "{file}: {e}" } }
 }
 
+// `names` has each name that was typed, whole and just once, in the order of their first mentions.
+spec fn are_batch_names(names: [Text], files: [cli.FileOrDash]) -> Bool {
+  names
+    == range_list(0, files.size)
+      .filter(at => not files[..at].any(earlier => earlier.text() == files[at].text()))
+      .map(at => files[at].text())
+}
+
 fn run(command: Command, measures: Measures) -> Text {
+  claim before report.compare(names, _, _) {
+    command is :compare(files) and are_batch_names(names, files)
+  }
+
   match command {
     :volume(file) => report.volume(read_batch(file, measures), measures)
     :shortlist(file, wanted) => report.shortlist(read_batch(file, measures), measures, wanted.count)

@@ -332,3 +332,26 @@ test "compare prints what the model does" (seed: u32) with scenarios {
   study = model.study(seed, each(2..=4), sheet_count: each(2..=4))
   expect_report(study, "compare", study.compare_report())
 }
+
+// Each mention is the position of one of a study's four batches.
+type Mention = Int where 0 <= it < 4
+type Mentions = List<Mention> where it.size <= 8
+
+test "naming a file again never changes the comparison" (seed: u32, mentions: Mentions)
+    with scenarios {
+  all = model.study(seed, 2, sheet_count: 4)
+  var named = Study { scales: all.scales, sheets: [] }
+  for at in mentions { named.sheets.push_unique(all.sheets[at]) }
+
+  with_tool(() => {
+    for sheet in all.sheets { write_file(sheet.name, all.csv(sheet)) }
+    files = mentions.map(at => all.sheets[at].name).join(" ")
+    run = run_command("compare {files} {all.options()}")
+    if named.sheets.size < 2 {
+      expect run == refused(2, "FILES: must name at least two batches (see --help)")
+    } else {
+      expect CommandResult { ..run, stdout: model.unpadded(run.stdout) }
+        == CommandResult { stdout: named.compare_report() }
+    }
+  })
+}

@@ -83,6 +83,9 @@ pub fn shortlist(batch: Batch, measures: Measures, count: Int) -> Text {
 
 pub fn compare(names: [Text], batches: [Batch], measures: Measures) -> Text {
   require names.size == batches.size
+
+  // A batch needs a rival, and is never its own.
+  proved require names.size >= 2 and names.all_distinct(name => name)
   claim terminates
 
   comparison.Summary { combined, standings } = comparison.summarize(batches)
