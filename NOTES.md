@@ -7,9 +7,6 @@
 - **Do discarded results count against a unique contribution?** Here they don't, since the spec
   discards them first. A contribution is the volume that no other *kept* result covers. So deleting a
   row can cost less than its contribution, if a result that it had beaten takes its place.
-- **Should `compare` refuse a file that's named twice?** Here it counts as two batches, so each is
-  the other's rival and neither offers anything alone. That's easy to do by accident, as in
-  `compare new.csv *.csv`. It could be refused, or counted once.
 - **Is a result that sits on the worst point's edge a tradeoff that a batch offers alone?** Here it
   is, if no other batch matches it, though it adds 0. It could be left out, as on the shortlist.
 
@@ -23,6 +20,8 @@
 7. A batch is credited with a tradeoff of its own only if no other batch matches or beats it.
 8. Each row of a batch is counted exactly once, as kept, beaten or unacceptable.
 9. No two results of a batch are shown under the same name.
+10. Naming a file again never changes what `compare` reports.
+11. Batches with different names are never merged.
 
 ## Other rules
 - A result that's worse than the worst acceptable point on any measure is left out of every volume,

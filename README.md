@@ -64,6 +64,11 @@ the other batches. Those can overlap, so they needn't sum to `alone`.
     tuned                           35     180    20  35,250
     streamed                        85      40    15  22,500
 
+A file that's named more than once is one batch, in the place where it was first named, so
+`compare autumn.csv *.csv` sets autumn.csv against the rest. At least two batches must remain, and
+`-` can be named only once. Names are compared exactly as typed: a copy, a link or another spelling
+such as `./autumn.csv` is another batch, and so a rival.
+
 The exit code is 1 for a batch that can't be read, 2 for a bad command line and 3 for a report that
 can't be written (101 if it's the help). It's 141 if the reader of a pipe goes away, as with `| head`.
 
@@ -89,6 +94,8 @@ box, as src/cells.stet defines it.
 - No row of the file beats a result on the shortlist. Each pick adds something, and at least as much
   as any other result would, and a tie goes to the earliest kept row. The list is never longer than
   was asked, and is shorter only if it covers the batch's whole volume.
+- `compare` makes its report from two or more batch names. They're the names on its command line,
+  each whole and just once, in the order in which they were first given.
 - Each batch is compared with all of the others. The tradeoffs that it offers alone are exactly its
   kept results that no other batch matches or beats, once each and in order.
 - A volume is written with all of its digits. A share is rounded to the nearest 0.1%, except that it's
@@ -103,6 +110,7 @@ takes. The depth of the stack is checked at run time.
 These are only tested:
 - Reading the options, including the default of five picks, and passing the right files, measures
   and count to each report.
+- That naming a file again leaves the whole of `compare`'s report the same.
 - Reading a file as UTF-8, and which message an invalid one gets.
 - The names that results are given, and that no two in a batch look the same.
 - The layout of the reports in src/report.stet: that each proved figure goes in its own row and

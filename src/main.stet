@@ -21,8 +21,8 @@ type Command =
   | compare(files: Files)  // compare batches, and list the tradeoffs that only one offers
 
 type Files = List<cli.FileOrDash>
-  where it.size >= 2, "must name at least two batches",
-    it.count(file => file.text() == "-") <= 1, "can name standard input only once"
+  where it.count(file => file.text() == "-") <= 1, "can name standard input only once",
+    without_repeats(it).size >= 2, "must name at least two batches"
 
 data Shortlist {
   count: Count = 5,  // how many designs to pick, at most
@@ -48,23 +48,41 @@ fn read_batch(file: cli.FileOrDash, measures: Measures) -> Batch {
   batches.parse(text, measures) catch e { fail BadInput { message: "{file}: {e}" } }
 }
 
-// `names` has each name that was typed, whole and just once, in the order of their first mentions.
-spec fn are_batch_names(names: [Text], files: [cli.FileOrDash]) -> Bool {
-  names
-    == range_list(0, files.size)
-      .filter(at => not files[..at].any(earlier => earlier.text() == files[at].text()))
-      .map(at => files[at].text())
+// The names of the first `count` files, whole and once each, in the order of their first mentions.
+spec fn names_among(files: [cli.FileOrDash], count: Int) -> List<Text> {
+  range_list(0, min(count, files.size))
+    .filter(at => not files[..at].any(earlier => earlier.text() == files[at].text()))
+    .map(at => files[at].text())
+}
+
+fn without_repeats(files: [cli.FileOrDash]) -> List<cli.FileOrDash> {
+  claim result.map(file => file.text()) == names_among(files, files.size)
+  claim result.all_distinct(file => file.text())
+
+  var seen = Set<Text>(), firsts = List<cli.FileOrDash>()
+  for at, file in files {
+    invariant every name: Text {
+      seen.has(name) == files[..at].any(each => each.text() == name)
+    }
+
+    invariant firsts.map(each => each.text()) == names_among(files, at)
+
+    if seen.add(file.text()) { firsts.push(file) }
+  }
+
+  firsts
 }
 
 fn run(command: Command, measures: Measures) -> Text {
   claim before report.compare(names, _, _) {
-    command is :compare(files) and are_batch_names(names, files)
+    command is :compare(files) and names == names_among(files, files.size)
   }
 
   match command {
     :volume(file) => report.volume(read_batch(file, measures), measures)
     :shortlist(file, wanted) => report.shortlist(read_batch(file, measures), measures, wanted.count)
-    :compare(files) => {
+    :compare(typed) => {
+      files = without_repeats(typed)
       names: List<Text> = files.map(file => file.text())
       report.compare(names, files.map(file => read_batch(file, measures)), measures)
     }

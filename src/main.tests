@@ -261,7 +261,8 @@ test "bad input exits with 1, and says where it is" with scenarios {
 test "one bad batch refuses the whole comparison" with scenarios {
   with_tool(() => {
     write_file("bad", "delay,cost\n1,2\n3,\n")
-    files = each("bad first first", "first bad first", "first first bad")
+    write_file("other", first)
+    files = each("bad first other", "first bad other", "first other bad", "first first bad bad")
     expect run_command("compare {files} -w delay=10,cost=10")
       == refused(1, `bad: line 3: cost must be a 64-bit whole number, but is ""`)
   })

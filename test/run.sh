@@ -32,6 +32,13 @@ expect_text err 'no such file or folder'
 expect_exit 2 "$PROGRAM" volume widest --worst a=1
 expect_text err 'two to four measures'
 
+# Only a name that's typed exactly the same is a repeat. These are all links to one file, and the
+# last two differ only in a byte that isn't UTF-8.
+set -- link Link 'link ' "$(printf 'link\376')" "$(printf 'link\377')"
+for name; do ln -s widest "$name"; done
+expect_exit 0 "$PROGRAM" compare widest "$@" widest "$@" --worst a=1,b=1
+[ "$(grep -acF 100.0% out)" = 6 ] || { echo "expected six batches, but got: $(cat out)"; exit 1; }
+
 # Every write to this device fails, as on a full disk. A short report is only written at the end,
 # and a long one partway through.
 to_full_disk() { "$@" > /dev/full; }
