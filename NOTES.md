@@ -40,5 +40,8 @@
   except that none may stand outside a quoted cell. A measure's name can't contain a comma.
 - One bad score, row of the wrong length or repeated column name refuses the whole run. Blank
   headings may repeat, and empty lines are skipped. A file with only a header is an empty batch.
+- A message names the line of the file that's at fault, counting empty lines and those inside quoted
+  cells. A row that spans lines goes by its first, in messages and in names, except that a misplaced
+  quote or CR is reported on its own line.
 - Shares are rounded to 0.1%, but show as `<0.1%` or `>99.9%` rather than round to nothing or
   everything. A share of no volume is `-`.

@@ -111,7 +111,7 @@ These are only tested:
 - Reading the options, including the default of five picks, and passing the right files, measures
   and count to each report.
 - That naming a file again leaves the whole of `compare`'s report the same.
-- Reading a file as UTF-8, and which message an invalid one gets.
+- Reading a file as UTF-8, which message an invalid one gets, and the line that it names.
 - The names that results are given, and that no two in a batch look the same.
 - The layout of the reports in src/report.stet: that each proved figure goes in its own row and
   column, and that each share is taken of the right total.

@@ -50,6 +50,24 @@ test "names that look the same are shared, and one that can't be seen is blank" 
     == ["{a} (line 2)", "{b} (line 3)", "line 4"]
 }
 
+// The ways in which a row can take up more of the file than one line.
+type Extra = Int where 0 <= it <= 2
+data Layout { empty_lines: Extra, breaks_before: Extra, breaks_after: Extra, is_crlf: Bool }
+
+// The number of the line that would be written next.
+fn line_after(text: Str) -> Int { text.count("\n") + 1 }
+
+// Adds a row that has a quoted note on each side of its scores, and returns the line it starts on.
+fn add_row(edit text: Text, layout: Layout, label: Str, scores: Str) -> Int {
+  ending = if layout.is_crlf { "\r\n" } else { "\n" }
+  text.add(ending.repeat(layout.empty_lines))
+  line = line_after(text)
+  before = ending.repeat(layout.breaks_before)
+  after = ending.repeat(layout.breaks_after)
+  text.add("{label},\"{before}\",{scores},\"{after}\"{ending}")
+  line
+}
+
 // Labels are made of these pieces, so that they often look like one another or like a given name.
 table Piece | typed: Str  | seen: Str {
   letter    | "a"         | "a"
@@ -110,4 +128,51 @@ test "a batch with a mistake is refused" {
 
   cell = each("", "1.5", "1e3", "many", "9223372036854775808")
   expect batch_of("delay,cost\n1,2\n3,{cell}\n") fails :bad_score(3, "cost", _)
+}
+
+fn message_for(text: Str) -> Text {
+  _ = batch_of(text) catch e { return "{e}" }
+  "accepted"
+}
+
+// A mistake in a row's cells is reported where the row starts, and one in its CSV where that is.
+table Mistake | scores: Str | is_in_csv: Bool | message: Str {
+  bad_first   | "1.5,2"     | false           | "delay must be a 64-bit whole number, but is 1.5"
+  bad_second  | "1,many"    | false           | "cost must be a 64-bit whole number, but is many"
+  short_row   | "1"         | false           | "a row has a different number of cells than the header"
+  long_row    | "1,2,3"     | false           | "a row has a different number of cells than the header"
+  bare_quote  | `1,2"`      | true            | "an unquoted cell contains a quote"
+  after_quote | `1,"2"3`    | true            | "there's text after a cell's closing quote"
+  bare_cr     | "1\r,2"     | true            | "a CR isn't followed by an LF"
+}
+
+test "a message names the line that's at fault, however the file is laid out" (
+  header: Layout,
+  earlier: List<Layout>,
+  faulty: Layout,
+  later: List<Layout>,
+) {
+  mistake = each(Mistake.all)
+  var text: Text = each("", "\u{feff}")
+  _ = add_row(edit text, header, "name", "delay,cost")
+  for layout in earlier { _ = add_row(edit text, layout, "good", "1,2") }
+  start = add_row(edit text, faulty, "bad", mistake.scores)
+  for layout in later { _ = add_row(edit text, layout, "good", "1,2") }
+
+  line = if mistake.is_in_csv { start + faulty.breaks_before } else { start }
+  expect message_for(text) == "line {line}: {mistake.message}"
+}
+
+test "an unclosed quote is reported where it opens" (header: Layout, rows: List<Layout>) {
+  var text = ""
+  _ = add_row(edit text, header, "name", "delay,cost")
+  for layout in rows { _ = add_row(edit text, layout, "good", "1,2") }
+  expect message_for(text + "bad,,1,2,\"\ngood,,1,2,\n")
+    == "line {line_after(text)}: a quote isn't closed"
+}
+
+test "a repeated heading is reported where the header starts" (header: Layout) {
+  var text = ""
+  line = add_row(edit text, header, "cost", "delay,cost")
+  expect message_for(text) == "line {line}: two columns have the same name"
 }

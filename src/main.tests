@@ -258,6 +258,14 @@ test "bad input exits with 1, and says where it is" with scenarios {
   })
 }
 
+test "a message counts empty lines, and the lines of a quoted cell" with scenarios {
+  with_tool(() => {
+    input = "design,delay,cost,note\nfast,2,8,\"ran\ntwice\"\n\neven,5,5,ok\ncheap,8,1.5,ok\n"
+    expect run_command("volume - --worst delay=10,cost=10", input)
+      == refused(1, "-: line 6: cost must be a 64-bit whole number, but is 1.5")
+  })
+}
+
 test "one bad batch refuses the whole comparison" with scenarios {
   with_tool(() => {
     write_file("bad", "delay,cost\n1,2\n3,\n")
