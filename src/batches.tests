@@ -92,24 +92,52 @@ fn as_seen(name: Str) -> Text {
   seen.words().list().join(" ")
 }
 
-type Label = List<Piece> where it.size <= 3
+fn with_line(label: Str, line: Int) -> Text {
+  if label == "" { "line {line}" } else { "{label} (line {line})" }
+}
 
-test "each row has a name of its own, which leads back to that row" (drawn: List<Label>) {
-  labels = drawn.map(label => label.map(piece => piece.typed).join(""))
-  given = names("name,delay,cost\n" + labels.map(label => "{label},1,2\n").join(""))
+// Returns a file with these labels, and the line on which each row starts.
+fn labeled_file(labels: [Text], layouts: [Layout]) -> (Text, List<Int>) {
+  var text = "name,,delay,cost,\n", lines = List<Int>()
+  for at, label in labels { lines.push(add_row(edit text, layouts[at], label, "1,2")) }
+  (text, lines)
+}
+
+fn expect_own_names(labels: [Text], layouts: [Layout]) {
+  (text, lines) = labeled_file(labels, layouts)
+  given = names(text)
   expect Set.of(given.map(name => as_seen(name))).size == labels.size
 
   looks = labels.map(label => as_seen(label))
-  for at, name in given {
-    label = labels[at].trim()
-    numbered = "{label} (line {at + 2})"
-    if looks[at] == "" {
-      expect name == "line {at + 2}"
-    } else if looks.count(look => look == looks[at]) > 1 {
-      expect name == numbered
-    } else {
-      expect name == label or (label.contains("line") and name == numbered)
+  for at, look in looks {
+    label = if look == "" { "" } else { labels[at].trim() }
+    is_taken = any other, rival in looks {
+      other != at and (look == rival or look == with_line(rival, lines[other]))
     }
+
+    expect given[at] == if look == "" or is_taken { with_line(label, lines[at]) } else { label }
+  }
+}
+
+type Label = List<Piece> where it.size <= 3
+
+test "each row has a name of its own, which leads back to that row" (drawn: List<(Label, Layout)>) {
+  labels = drawn.map(((label, _)) => label.map(piece => piece.typed).join(""))
+  plain = Layout { empty_lines: 0, breaks_before: 0, breaks_after: 0, is_crlf: false }
+  expect_own_names(labels, List.filled(labels.size, plain))
+  expect_own_names(labels, drawn.map(((_, layout)) => layout))
+}
+
+test "no label can pass for another row's name, wherever that row is" (layouts: [Layout; 3]) {
+  (_, lines) = labeled_file(["", "", ""], layouts)
+
+  // Two rows share a label, and the third has that label with each line number in turn.
+  label = each("", "x")
+  imitator = each(0..3)
+  for line in 1..=lines[2] + 1 {
+    var labels: List<Text> = [label, label]
+    labels.insert(imitator, with_line(label, line))
+    expect_own_names(labels, layouts)
   }
 }
 

@@ -217,6 +217,21 @@ test "repeats don't make up two batches, and standard input can't be repeated" w
   })
 }
 
+test "results have different names after an empty line" with scenarios {
+  with_tool(() => {
+    input = "design,delay,cost\n\nx,2,8\nx,5,5\nx (line 4),8,1\n"
+    expect run_command("volume - --worst delay=10,cost=10", input) == printed("""
+      volume: 39
+      results: 3 kept, 0 beaten, 0 unacceptable
+
+      kept                 delay  cost  unique  share
+      x (line 3)               2     8       6  15.4%
+      x (line 4)               5     5       9  23.1%
+      x (line 4) (line 5)      8     1       8  20.5%
+      """)
+  })
+}
+
 test "a measure can be maximized" with scenarios {
   with_tool(() => {
     input = "name,rate,cost\na,9,4\nb,8,4\nc,1,11\n"
