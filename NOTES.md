@@ -29,6 +29,8 @@
 - A score that equals the worst is acceptable, but its box has no volume, so it's never shortlisted.
 - Results with the same scores are all kept, and each has a unique volume of 0. At most one of them
   is shortlisted.
+- A batch is shown under its whole name, as typed, except that a table shows a control character or
+  a byte that isn't UTF-8 as a replacement mark.
 - Tables follow the order of the file, apart from the shortlist, where a tie goes to the earlier row.
   A table with no rows is left out.
 - The `by` column names the first kept result that beats that row.

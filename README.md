@@ -113,12 +113,14 @@ These are only tested:
 - That naming a file again leaves the whole of `compare`'s report the same.
 - Reading a file as UTF-8, which message an invalid one gets, and the line that it names.
 - The names that results are given, and that no two in a batch look the same.
-- The layout of the reports in src/report.stet: that each proved figure goes in its own row and
-  column, and that each share is taken of the right total.
+- The layout of the reports in src/report.stet: that each name and proved figure goes whole in its
+  own row and column, and that each share is taken of the right total.
 - The exit codes.
 
 The tests run all three commands on generated batches, and compare all that they print, apart from
 padding, with a model that lists every cell (src/model.tests). Those have up to 12 rows and two to
-four measures, any of which may be maximized, and `compare` gets two to four of them. Fixed examples
-check the padding, and test/large.py checks batches of hundreds against a formula and a second
-algorithm. It also checks that `compare` stays quick when the results come in hundreds of files.
+four measures, any of which may be maximized, and `compare` gets two to four of them, with awkward
+file names that may repeat. Names and line numbers are checked on generated files with empty lines
+and cells that span lines. Fixed examples check the padding, and test/large.py checks batches of
+hundreds against a formula and a second algorithm. It also checks that `compare` stays quick when
+the results come in hundreds of files.

@@ -217,6 +217,43 @@ test "repeats don't make up two batches, and standard input can't be repeated" w
   })
 }
 
+test "files in different folders can be told apart" with scenarios {
+  with_tool(() => {
+    write_file("mon/results.csv", quick_batch)
+    write_file("tue/results.csv", cheap_batch)
+    files = "mon/results.csv tue/results.csv"
+    expect run_command("compare {files} --worst delay=10,cost=10") == printed("""
+      combined volume: 39
+
+      batch            results  volume  share  alone
+      mon/results.csv        2      31  79.5%      6
+      tue/results.csv        2      33  84.6%      8
+
+      only in mon/results.csv  delay  cost  adds
+      fast                         2     8     6
+
+      only in tue/results.csv  delay  cost  adds
+      cheap                        8     1     8
+      """)
+  })
+}
+
+test "a batch goes by its whole name, in the report and in messages" with scenarios {
+  with_tool(() => {
+    name = each(model.batch_names())
+    command = "compare '{name}' - --worst delay=10,cost=10"
+    write_file(name, quick_batch)
+    lines = run_command(command, cheap_batch).stdout.lines().map(line => copy line)
+    expect lines[3].starts_with("{name}  ")
+    expect lines[6] == "only in {name}  delay  cost  adds"
+
+    write_file(name, "delay\n")
+    expect run_command(command) == refused(1, "{name}: the header has no column named cost")
+    write_file(name, [0xff])
+    expect run_command(command) == refused(1, "{name}: the text isn't UTF-8")
+  })
+}
+
 test "results have different names after an empty line" with scenarios {
   with_tool(() => {
     input = "design,delay,cost\n\nx,2,8\nx,5,5\nx (line 4),8,1\n"
@@ -334,7 +371,7 @@ test "damaged input is either refused or measured" (position: u16, new_byte: u8?
 fn expect_report(study: Study, command: Str, expected: Str) {
   with_tool(() => {
     for sheet in study.sheets { write_file(sheet.name, study.csv(sheet)) }
-    files = study.sheets.map(sheet => sheet.name).join(" ")
+    files = study.sheets.map(sheet => "'{sheet.name}'").join(" ")
     run = run_command("{command} {files} {study.options()}")
     expect CommandResult { ..run, stdout: model.unpadded(run.stdout) }
       == CommandResult { stdout: expected }
@@ -369,7 +406,7 @@ test "naming a file again never changes the comparison" (seed: u32, mentions: Me
 
   with_tool(() => {
     for sheet in all.sheets { write_file(sheet.name, all.csv(sheet)) }
-    files = mentions.map(at => all.sheets[at].name).join(" ")
+    files = mentions.map(at => "'{all.sheets[at].name}'").join(" ")
     run = run_command("compare {files} {all.options()}")
     if named.sheets.size < 2 {
       expect run == refused(2, "FILES: must name at least two batches (see --help)")

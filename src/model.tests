@@ -16,6 +16,32 @@ pub data Study { scales: List<Scale>, sheets: List<Sheet> }
 // There are few scores, so that designs often tie, repeat and beat one another.
 const most_steps = 5
 
+// Each of these is a different file, but many would be alike if part of a name were lost or tidied.
+const folders: List<Text> = [
+  "",
+  "mon/",
+  "tue/",
+  "./wed/",
+  "runs/mon/",
+  "runs//thu/",
+  "/trials/",
+  " two  spaces/",
+  "the trials that were run again after the second review/mon/",
+]
+
+const file_names: List<Text> = [
+  "results.csv",
+  "Results.csv",
+  "results",
+  "results ",
+  "results.old.csv",
+  "re\u{301}sultats.csv",
+]
+
+pub fn batch_names() -> List<Text> {
+  folders.flat_map(folder => file_names.map(file_name => folder + file_name))
+}
+
 pub fn study(seed: u32, measure_count: Int, sheet_count: Int = 1) -> Study {
   var rng = random.new(seed)
   scales = List.filled_by(measure_count, at => Scale {
@@ -25,6 +51,8 @@ pub fn study(seed: u32, measure_count: Int, sheet_count: Int = 1) -> Study {
     step: [1, 1, 7, 100][rng.below(4)],
   })
 
+  var names = batch_names()
+  rng.shuffle(edit names)
   sheets = List.filled_by(sheet_count, at => {
     var columns = List.filled_by(measure_count, column => column)
     rng.shuffle(edit columns)
@@ -34,7 +62,7 @@ pub fn study(seed: u32, measure_count: Int, sheet_count: Int = 1) -> Study {
       steps: draw_steps(edit rng, measure_count),
     })
 
-    Sheet { name: "batch{at}", columns, designs }
+    Sheet { name: names[at], columns, designs }
   })
 
   Study { scales, sheets }
@@ -194,5 +222,5 @@ pub fn Study.compare_report(self) -> Text {
     offers.add(@listing("only in {sheet.name}", "adds", rows))
   }
 
-  "combined volume: {combined.with_commas()}\n\n{overview}{offers}"
+  unpadded("combined volume: {combined.with_commas()}\n\n{overview}{offers}")
 }
