@@ -1,15 +1,5 @@
 # Notes
 
-## Open questions
-- **Is a result that ties on some measures and loses on the rest "beaten"?** Here it is. One result
-  beats another if it's no worse on any measure and better on at least one. Requiring it to be better
-  on all of them would give the same total, but would keep results that nobody would choose.
-- **Do discarded results count against a unique contribution?** Here they don't, since the spec
-  discards them first. A contribution is the volume that no other *kept* result covers. So deleting a
-  row can cost less than its contribution, if a result that it had beaten takes its place.
-- **Is a result that sits on the worst point's edge a tradeoff that a batch offers alone?** Here it
-  is, if no other batch matches it, though it adds 0. It could be left out, as on the shortlist.
-
 ## Rules that must always hold
 1. The volume is exact, however large, and space that several results cover is counted once.
 2. Adding a result never lowers the total.
@@ -24,6 +14,11 @@
 11. Batches with different names are never merged.
 
 ## Other rules
+- A result is beaten if another is no worse on any measure, and better on at least one.
+- `unique` is measured among the kept results only. So deleting a row can cost less than its `unique`
+  volume, if a result that it had beaten takes its place.
+- A kept result on the worst point's edge that no other batch matches or beats is listed as its
+  batch's own, and adds 0.
 - A result that's worse than the worst acceptable point on any measure is left out of every volume,
   and isn't an error. `volume` lists it as unacceptable.
 - A score that equals the worst is acceptable, but its box has no volume, so it's never shortlisted.
