@@ -5,13 +5,17 @@
 2. Adding a result never lowers the total.
 3. Adding a duplicate never changes the total.
 4. An acceptable result is discarded only if another beats it, and discarding loses no volume.
-5. The shortlist never contains a result that another result beats.
-6. Each pick on the shortlist adds at least as much volume as any other result would have.
+5. No result of any file that's given, including the designs in use, beats a pick on the shortlist.
+6. Each pick adds some volume to the designs in use and the earlier picks, and at least as much as
+   any other result would have.
 7. A batch is credited with a tradeoff of its own only if no other batch matches or beats it.
 8. Each row of a batch is counted exactly once, as kept, beaten or unacceptable.
 9. No two results of a batch are shown under the same name.
-10. Naming a file again never changes what `compare` reports.
+10. Naming a batch again never changes what `compare` or `shortlist` reports.
 11. Batches with different names are never merged.
+12. Splitting a batch into several files, in order, never changes the picks' scores or any volume.
+13. A target only decides where the shortlist ends. It's called reached exactly when it is, and no
+    pick is made after that.
 
 ## Other rules
 - A result is beaten if another is no worse on any measure, and better on at least one.
@@ -26,9 +30,17 @@
   is shortlisted.
 - A batch is shown under its whole name, as typed, except that a table shows a control character or
   a byte that isn't UTF-8 as a replacement mark.
-- Tables follow the order of the file, apart from the shortlist, where a tie goes to the earlier row.
-  A table with no rows is left out.
-- The `by` column names the first kept result that beats that row.
+- Tables follow the order of the file, apart from the shortlist, where a tie goes to the earlier file,
+  and then the earlier row. A table with no rows is left out.
+- The `by` column names the first kept result that beats that row, or under `replaced` the first pick.
+- The shortlist has `batch` columns only if two or more batches remain, once repeats and the file of
+  `--have` are left out. An empty batch counts, and a result keeps the name that it has in its file.
+- The `in use:` line counts every row of `--have`, beaten or not, and is there even if it has none.
+  Any acceptable one can be `replaced`, even if it has no volume or another design in use beats it.
+- `--have` is matched with the files by its name as typed, so `./live.csv` stays a batch beside
+  `--have live.csv`. It's read after the batches, and only the first bad file is reported.
+- A second `--have` is refused even if it names the same file. If `-n` or `--until` is given again,
+  the last one counts.
 - A result is called `line N` if its name is blank or invisible, or the first column is a measure.
   A name gets `(line N)` after it if it looks like another row's, with or without that row's line
   number. Names look alike if they differ only in spacing, invisible characters, which control
