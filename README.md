@@ -45,6 +45,20 @@ That's a greedy choice, so another set of the same size may cover more.
     balanced     40     200    20  360,000  360,000  63.4%
     lean         70     100    10  180,000  540,000  95.2%
 
+Given several files, it picks from all of their results together, and shows each pick's `batch`. A
+tie goes to the earlier file, and then the earlier row. A name that's given again is one batch, as
+in `compare`.
+
+    $ tradeoffs shortlist examples/spring.csv examples/autumn.csv \
+        --worst delay=100,memory=500,cost=40 -n 3
+    shortlist: 3 of 10 results
+    volume: 606,500 of 625,250
+
+    pick      batch                delay  memory  cost     adds  covered  share
+    tuned     examples/autumn.csv     35     180    20  416,000  416,000  66.5%
+    lean      examples/spring.csv     70     100    10  168,000  584,000  93.4%
+    streamed  examples/autumn.csv     85      40    15   22,500  606,500  97.0%
+
 `compare` takes two or more batches. `alone` is the volume that no other batch covers. It then lists
 each batch's kept results that no other batch matches or beats, with what each by itself `adds` to
 the other batches. Those can overlap, so they needn't sum to `alone`.

@@ -17,6 +17,14 @@ pub data Batch { trials: List<Trial>, rejects: List<Reject> }
 
 pub fn Batch.size(self) -> Int { @trials.size + @rejects.size }
 
+pub spec fn trials_in(batches: [Batch]) -> [Trial] { batches.flat_map(batch => batch.trials) }
+
+pub fn pooled(batches: [Batch]) -> List<Trial> {
+  claim result == trials_in(batches)
+
+  batches.flat_map(batch => batch.trials)
+}
+
 pub type BadBatch =
   | bad_csv(csv.ParseError)
   | missing_column(Text)
@@ -91,16 +99,19 @@ spec fn are_rows_in(rows: [Row], records: [List<List<u8>>], measures: Measures) 
   }
 }
 
-// Each row of scores is one trial or one reject, in order, and a trial has the box of its scores.
+// The trial has the box of its scores.
+pub spec fn is_scored(trial: Trial, measures: Measures) -> Bool {
+  trial.scores.size == measures.size and box_of(measures, trial.scores) == trial.box
+}
+
+// Each row of scores is one trial or one reject, in order.
 pub spec fn is_batch_of(batch: Batch, rows: [List<Int>], measures: Measures) -> Bool {
   batch.trials.map(trial => trial.scores) == rows.filter(row => is_acceptable(measures, row))
     and batch.rejects.map(reject => reject.scores)
       == rows.filter(row => not is_acceptable(measures, row))
     and batch.rejects.all(reject => reject.scores.size == measures.size)
     and batch.trials.size + batch.rejects.size == rows.size
-    and every trial in batch.trials {
-      trial.scores.size == measures.size and box_of(measures, trial.scores) == trial.box
-    }
+    and every trial in batch.trials { is_scored(trial, measures) }
 }
 
 pub fn parse(text: Str, measures: Measures) -> Batch {

@@ -3,7 +3,7 @@ part proofs/comparison
 
 import big { Integer }
 import parallel
-import ./batches { Batch, Trial, boxes_of }
+import ./batches { Batch, Trial, boxes_of, pooled, trials_in }
 import ./boxes { max_axes }
 import ./cells
 import ./front { cells_of, front_of, is_beaten, is_matched, matching_covers_as_much }
@@ -17,8 +17,6 @@ pub data Standing { volume: Integer, alone: Integer, offers: List<Offer> }
 
 // `combined` is the volume of all the batches together. There's a standing for each, in order.
 pub data Summary { combined: Integer, standings: List<Standing> }
-
-spec fn trials_in(batches: [Batch]) -> [Trial] { batches.flat_map(batch => batch.trials) }
 
 // Works out the figures that the compare command prints.
 pub fn summarize(batches: [Batch]) -> Summary {
@@ -86,12 +84,6 @@ fn without_beaten(batch: Batch) -> Batch {
   claim match_each_other(result.trials, batch.trials)
 
   Batch { trials: front.unbeaten(batch.trials), rejects: [] }
-}
-
-fn pooled(batches: [Batch]) -> List<Trial> {
-  claim result == trials_in(batches)
-
-  batches.flat_map(batch => batch.trials)
 }
 
 // Returns the trials of every batch but the one at `ours`.

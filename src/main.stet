@@ -17,16 +17,19 @@ data Options {
 
 type Command =
   | volume(file: cli.FileOrDash)  // show a batch's volume, and what each design alone adds to it
-  | shortlist(file: cli.FileOrDash, Shortlist)  // pick the designs that add the most volume
+  | shortlist(Shortlist)  // pick the designs that add the most volume, from one or more FILES
   | compare(files: Files)  // compare batches, and list the tradeoffs that only one offers
 
 type Files = List<cli.FileOrDash>
-  where it.count(file => file.text() == "-") <= 1, "can name standard input only once",
+  where uses_of_stdin(it) <= 1, "can name standard input only once",
     without_repeats(it).size >= 2, "must name at least two batches"
 
 data Shortlist {
-  count: Count = 5,  // how many designs to pick, at most
+  files: List<cli.FileOrDash>,  // the batches to pick from, all together
+  count: Count = 5,             // how many designs to pick, at most
 }
+  where uses_of_stdin(files) <= 1, "standard input can be named only once",
+    files.size >= 1, "shortlist needs at least one batch to pick from"
 
 type Count = Int where it >= 1
 
@@ -34,7 +37,7 @@ Options is cli.Cli {
   worst as "-w --worst LIMITS", maximize as "--maximize NAMES", command as "COMMAND"
 }
 
-Shortlist is cli.Cli { count as "-n --count" }
+Shortlist is cli.Cli { files as "FILES", count as "-n --count" }
 
 type BadInput { message: LogLine }
 
@@ -47,6 +50,8 @@ fn read_batch(file: cli.FileOrDash, measures: Measures) -> Batch {
   text = bytes.utf8() else fail BadInput { message: "{file}: the text isn't UTF-8" }
   batches.parse(text, measures) catch e { fail BadInput { message: "{file}: {e}" } }
 }
+
+fn uses_of_stdin(files: [cli.FileOrDash]) -> Int { files.count(file => file.text() == "-") }
 
 // The names of the first `count` files, whole and once each, in the order of their first mentions.
 spec fn names_among(files: [cli.FileOrDash], count: Int) -> List<Text> {
@@ -78,9 +83,17 @@ fn run(command: Command, measures: Measures) -> Text {
     command is :compare(files) and names == names_among(files, files.size)
   }
 
+  claim before report.shortlist(names, _, _, _) {
+    command is :shortlist(wanted) and names == names_among(wanted.files, wanted.files.size)
+  }
+
   match command {
     :volume(file) => report.volume(read_batch(file, measures), measures)
-    :shortlist(file, wanted) => report.shortlist(read_batch(file, measures), measures, wanted.count)
+    :shortlist(wanted) => {
+      files = without_repeats(wanted.files)
+      names: List<Text> = files.map(file => file.text())
+      report.shortlist(names, files.map(file => read_batch(file, measures)), measures, wanted.count)
+    }
     :compare(typed) => {
       files = without_repeats(typed)
       names: List<Text> = files.map(file => file.text())

@@ -115,30 +115,28 @@ test "a batch is compared with all of the others, and not just its neighbors" wi
   })
 }
 
+const autumn = """
+  design,delay,memory,cost
+  tuned,35,180,20
+  lean,70,100,10
+  mirrored,25,450,35
+  streamed,85,40,15
+  """
+
+const spring = """
+  design,delay,memory,cost
+  cached,20,400,30
+  balanced,40,200,20
+  lean,70,100,10
+  sharded,30,250,35
+  naive,80,300,25
+  batched,120,50,5
+  """
+
 test "a file that's named twice is one batch, and isn't its own rival" with scenarios {
   with_tool(() => {
-    write_file(
-      "autumn.csv",
-      """
-        design,delay,memory,cost
-        tuned,35,180,20
-        lean,70,100,10
-        mirrored,25,450,35
-        streamed,85,40,15
-        """,
-    )
-    write_file(
-      "spring.csv",
-      """
-        design,delay,memory,cost
-        cached,20,400,30
-        balanced,40,200,20
-        lean,70,100,10
-        sharded,30,250,35
-        naive,80,300,25
-        batched,120,50,5
-        """,
-    )
+    write_file("autumn.csv", autumn)
+    write_file("spring.csv", spring)
     files = "autumn.csv autumn.csv spring.csv"
     expect run_command("compare {files} --worst delay=100,memory=500,cost=40") == printed("""
       combined volume: 625,250
@@ -254,6 +252,50 @@ test "a batch goes by its whole name, in the report and in messages" with scenar
   })
 }
 
+test "shortlist picks from several batches, and a tie goes to the earlier file" with scenarios {
+  with_tool(() => {
+    write_file("autumn.csv", autumn)
+    write_file("spring.csv", spring)
+    files = each("spring.csv autumn.csv", "spring.csv autumn.csv spring.csv")
+    options = "--worst delay=100,memory=500,cost=40 -n 3"
+    expect run_command("shortlist {files} {options}") == printed("""
+      shortlist: 3 of 10 results
+      volume: 606,500 of 625,250
+
+      pick      batch       delay  memory  cost     adds  covered  share
+      tuned     autumn.csv     35     180    20  416,000  416,000  66.5%
+      lean      spring.csv     70     100    10  168,000  584,000  93.4%
+      streamed  autumn.csv     85      40    15   22,500  606,500  97.0%
+      """)
+  })
+}
+
+test "a pick keeps the name that it has in its own file" with scenarios {
+  with_tool(() => {
+    write_file("other", "design,delay,cost\nx,8,1\n,2,8\n")
+    input = "design,cost,delay\nx,5,5\nx,9,0\n"
+    expect run_command("shortlist - other --worst delay=10,cost=10", input) == printed("""
+      shortlist: 4 of 4 results
+      volume: 41 of 41
+
+      pick        batch  delay  cost  adds  covered   share
+      x (line 2)  -          5     5    25       25   61.0%
+      x           other      8     1     8       33   80.5%
+      line 3      other      2     8     6       39   95.1%
+      x (line 3)  -          0     9     2       41  100.0%
+      """)
+  })
+}
+
+test "shortlist needs a batch, and can't read standard input twice" with scenarios {
+  with_tool(() => {
+    expect run_command("shortlist -w delay=10,cost=10")
+      == refused(2, "shortlist needs at least one batch to pick from (see --help)")
+    expect run_command("shortlist {each("- -", "- first -")} -w delay=10,cost=10", first)
+      == refused(2, "standard input can be named only once (see --help)")
+  })
+}
+
 test "results have different names after an empty line" with scenarios {
   with_tool(() => {
     input = "design,delay,cost\n\nx,2,8\nx,5,5\nx (line 4),8,1\n"
@@ -318,12 +360,12 @@ test "a message counts empty lines, and the lines of a quoted cell" with scenari
   })
 }
 
-test "one bad batch refuses the whole comparison" with scenarios {
+test "one bad batch refuses the whole run" with scenarios {
   with_tool(() => {
     write_file("bad", "delay,cost\n1,2\n3,\n")
     write_file("other", first)
     files = each("bad first other", "first bad other", "first other bad", "first first bad bad")
-    expect run_command("compare {files} -w delay=10,cost=10")
+    expect run_command("{each("compare", "shortlist")} {files} -w delay=10,cost=10")
       == refused(1, `bad: line 3: cost must be a 64-bit whole number, but is ""`)
   })
 }
@@ -389,6 +431,11 @@ test "shortlist prints what the model does" (seed: u32) with scenarios {
   expect_report(study, command, study.shortlist_report(count))
 }
 
+test "shortlist prints what the model does for several batches" (seed: u32) with scenarios {
+  study = model.study(seed, each(2..=4), sheet_count: each(2, 4))
+  expect_report(study, "shortlist -n 99", study.shortlist_report(99))
+}
+
 test "compare prints what the model does" (seed: u32) with scenarios {
   study = model.study(seed, each(2..=4), sheet_count: each(2..=4))
   expect_report(study, "compare", study.compare_report())
@@ -398,8 +445,7 @@ test "compare prints what the model does" (seed: u32) with scenarios {
 type Mention = Int where 0 <= it < 4
 type Mentions = List<Mention> where it.size <= 8
 
-test "naming a file again never changes the comparison" (seed: u32, mentions: Mentions)
-    with scenarios {
+test "naming a file again never changes a report" (seed: u32, mentions: Mentions) with scenarios {
   all = model.study(seed, 2, sheet_count: 4)
   var named = Study { scales: all.scales, sheets: [] }
   for at in mentions { named.sheets.push_unique(all.sheets[at]) }
@@ -414,5 +460,10 @@ test "naming a file again never changes the comparison" (seed: u32, mentions: Me
       expect CommandResult { ..run, stdout: model.unpadded(run.stdout) }
         == CommandResult { stdout: named.compare_report() }
     }
+
+    if named.sheets.is_empty() { return }
+    picked = run_command("shortlist {files} {all.options()}")
+    expect CommandResult { ..picked, stdout: model.unpadded(picked.stdout) }
+      == CommandResult { stdout: named.shortlist_report(5) }
   })
 }

@@ -185,8 +185,14 @@ pub fn Study.volume_report(self) -> Text {
     + @listing("unacceptable", "on", reject_rows)
 }
 
+// No two designs of a study have the same name, so each is in just one sheet.
+fn Study.with_batch(self, design: Design) -> Text {
+  if @sheets.size == 1 { return design.name }
+  "{design.name} {@sheets.filter(sheet => sheet.designs.has(design))[0].name}"
+}
+
 pub fn Study.shortlist_report(self, count: Int) -> Text {
-  designs = @sheets[0].designs
+  designs = @sheets.flat_map(sheet => sheet.designs)
   total = @volume(designs)
   var picks = List<Design>(), rows = List<Text>()
   while picks.size < count and @volume(picks) < total {
@@ -197,13 +203,17 @@ pub fn Study.shortlist_report(self, count: Int) -> Text {
 
     covered = @volume(picks + [best])
     adds = covered - @volume(picks)
-    rows.push(@row(best, "{adds.with_commas()} {covered.with_commas()} {share(covered, total)}"))
+    volumes = "{adds.with_commas()} {covered.with_commas()} {share(covered, total)}"
+    rows.push(@row(Design { ..best, name: @with_batch(best) }, volumes))
     picks.push(best)
   }
 
-  "shortlist: {picks.size} of {designs.size.with_noun("result", "results")}\n"
-    + "volume: {@volume(picks).with_commas()} of {total.with_commas()}\n"
-    + @listing("pick", "adds covered share", rows)
+  batch = if @sheets.size > 1 { " batch" } else { "" }
+  unpadded(
+    "shortlist: {picks.size} of {designs.size.with_noun("result", "results")}\n"
+      + "volume: {@volume(picks).with_commas()} of {total.with_commas()}\n"
+      + @listing("pick{batch}", "adds covered share", rows)
+  )
 }
 
 pub fn Study.compare_report(self) -> Text {

@@ -1,11 +1,11 @@
 // What each command prints.
 import big { Integer }
 import unicode
-import ./batches { Batch, Reject }
+import ./batches { Batch, Reject, trials_in }
 import ./comparison { Offer }
 import ./front { Beaten, Kept }
 import ./measures { Measures, failed_by }
-import ./shortlist as picking
+import ./shortlist as picking { Pick }
 
 pub fn volume(batch: Batch, measures: Measures) -> Text {
   proved require every reject in batch.rejects { reject.scores.size == measures.size }
@@ -61,24 +61,37 @@ fn reject_table(rejects: [Reject], measures: Measures) -> Text {
   table.text()
 }
 
-pub fn shortlist(batch: Batch, measures: Measures, count: Int) -> Text {
-  require count >= 0
+pub fn shortlist(names: [Text], batches: [Batch], measures: Measures, count: Int) -> Text {
+  require names.size == batches.size, count >= 0
   claim terminates
 
-  picking.Summary { picks, covered, total } = picking.summarize(batch.trials, count)
-  var table = Table.of_results("pick", measures, ["adds", "covered", "share"])
+  picking.Summary { picks, covered, total } = picking.summarize(batches, count)
+  extras: List<Text> = ["adds", "covered", "share"]
+  var table = Table.of_results("pick", measures, extras, labels: batch_heading(batches))
   for pick in picks {
     volumes = [grouped(pick.adds), grouped(pick.covered), percent(pick.covered, total)]
-    table.add_result(pick.trial.name, pick.trial.scores, volumes)
+    table.add_result(pick.trial.name, pick.trial.scores, volumes, batch_cell(pick, names, batches))
   }
 
+  row_count = batches.sum(batch => batch.size())
   summary = """
-    shortlist: {picks.size} of {batch.size().with_noun("result", "results")}
+    shortlist: {picks.size} of {row_count.with_noun("result", "results")}
     volume: {grouped(covered)} of {grouped(total)}
 
     """
 
   paragraphs([summary, table.text()])
+}
+
+// The shortlist's tables have a batch column only if there are several batches.
+fn batch_heading(batches: [Batch]) -> List<Text> {
+  if batches.size >= 2 { ["batch"] } else { [] }
+}
+
+fn batch_cell(pick: Pick, names: [Text], batches: [Batch]) -> List<Text> {
+  proved require names.size == batches.size and trials_in(batches).has(pick.trial)
+
+  if batches.size >= 2 { [names[picking.source_of(pick, batches)]] } else { [] }
 }
 
 pub fn compare(names: [Text], batches: [Batch], measures: Measures) -> Text {
@@ -122,22 +135,24 @@ fn offer_table(batch_name: Str, offers: [Offer], measures: Measures) -> Text {
 // The first row holds the headings.
 type Table { rows: List<List<Text>>, alignments: List<unicode.Align> }
 
-// Starts a table with a column of names, one for each measure, and then the extra ones.
+// Starts a table with a column of names, any other labels, each measure, and then the extra ones.
 fn Table.of_results(
   title: Str,
   measures: Measures,
   extras: [Text],
   extra_alignment: unicode.Align = :right,
+  labels: [Text] = [],
 ) -> Table {
   var headings: List<Text> = [title], alignments: List<unicode.Align> = [:left]
-  headings += measures.map(measure => measure.name) + extras
+  headings += labels + measures.map(measure => measure.name) + extras
+  alignments.grow_by(labels.size, :left)
   alignments.grow_by(measures.size, :right)
   alignments.grow_by(extras.size, extra_alignment)
   Table { rows: [headings], alignments }
 }
 
-fn Table.add_result(edit self, name: Text, scores: [Int], extras: [Text]) {
-  @rows.push([name] + scores.map(score => "{score}") + extras)
+fn Table.add_result(edit self, name: Text, scores: [Int], extras: [Text], labels: [Text] = []) {
+  @rows.push([name] + labels + scores.map(score => "{score}") + extras)
 }
 
 // A table that has only its headings is left out.

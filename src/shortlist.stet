@@ -1,8 +1,8 @@
-// Chooses a few results that stand for the whole batch.
+// Chooses a few results that stand for all those of one or more batches.
 part proofs/shortlist
 
 import big { Integer }
-import ./batches { Batch, Trial, is_batch_of }
+import ./batches { Batch, Trial, is_batch_of, is_scored, pooled, trials_in }
 import ./boxes { Box, max_axes }
 import ./cells
 import ./front { cells_of, front_of, is_beaten, is_matched }
@@ -12,7 +12,7 @@ import ./volume
 // `covered` is the volume of this pick together with those before it.
 pub data Pick { trial: Trial, adds: Integer, covered: Integer }
 
-// `covered` is the volume of all the picks, and `total` is the whole batch's.
+// `covered` is the volume of all the picks, and `total` is that of every result.
 pub data Summary { picks: List<Pick>, covered: Integer, total: Integer }
 
 // `bound` is what the trial added when it was last measured. Later picks can only lower that.
@@ -39,17 +39,18 @@ spec fn wins_ties(trial: Trial, chosen: [Box], trials: [Trial]) -> Bool {
 }
 
 // Works out the figures that the shortlist command prints.
-pub fn summarize(trials: [Trial], count: Int) -> Summary {
+pub fn summarize(batches: [Batch], count: Int) -> Summary {
   require count >= 0
-  claim result.picks == choose(trials, count)
+  claim result.picks == choose(pooled(batches), count)
   claim result.covered.value() == cells_in(result.picks)
-  claim result.total.value() == cells_of(trials)
+  claim result.total.value() == cells_of(trials_in(batches))
 
-  // The picks never claim more than the batch has, and leave nothing out while there's room.
+  // The picks never claim more than the batches have, and leave nothing out while there's room.
   claim result.covered.value() <= result.total.value()
   claim every pick in result.picks { 0 <= pick.covered.value() <= result.total.value() }
   claim result.picks.size == count or result.covered.value() == result.total.value()
 
+  trials = pooled(batches)
   picks = choose(trials, count)
   proof cells.grows(picked(picks), trials.map(trial => trial.box), max_axes)
   prove every at in 0..picks.size { cells_in(picks[..at + 1]) <= cells_in(picks) } by {
@@ -68,16 +69,32 @@ pub fn summarize(trials: [Trial], count: Int) -> Summary {
   Summary { covered: covered_by(picks), total: front.total_volume(trials), picks }
 }
 
+// Finds the batch that a pick came from. If several have that very result, the first won the tie.
+pub fn source_of(pick: Pick, batches: [Batch]) -> Size {
+  proved require trials_in(batches).has(pick.trial)
+  claim result < batches.size and batches[result].trials.has(pick.trial)
+  claim every earlier in 0..result { not batches[earlier].trials.has(pick.trial) }
+
+  batches.find_where(batch => batch.trials.has(pick.trial)) else never
+}
+
 // The other claims compare boxes, and so leave out the rows that have none.
-pub proof fn no_row_beats_a_pick(measures: Measures, rows: [List<Int>], batch: Batch, count: Int) {
-  require is_batch_of(batch, rows, measures), count >= 0
-  claim if summarize(batch.trials, count) returns summary {
+pub proof fn no_row_beats_a_pick(
+  measures: Measures,
+  rows: [List<Int>],
+  batch: Batch,
+  batches: [Batch],
+  count: Int,
+) {
+  require is_batch_of(batch, rows, measures), batches.has(batch), count >= 0
+  require every trial in trials_in(batches) { is_scored(trial, measures) }
+  claim if summarize(batches, count) returns summary {
     every pick in summary.picks {
       every row in rows { not scores_beat(measures, row, pick.trial.scores) }
     }
   }
 
-  prove every trial in batch.trials {
+  prove every trial in trials_in(batches) {
     every row in rows {
       if scores_beat(measures, row, trial.scores) { is_beaten(trial, batch.trials) }
     }

@@ -40,7 +40,7 @@ proof fn beaten_by_a_row(
   trial: Trial,
   row: List<Int>,
 ) {
-  require is_batch_of(batch, rows, measures), batch.trials.has(trial), rows.has(row)
+  require is_batch_of(batch, rows, measures), is_scored(trial, measures), rows.has(row)
   claim if scores_beat(measures, row, trial.scores) { is_beaten(trial, batch.trials) }
 
   if scores_beat(measures, row, trial.scores) {
