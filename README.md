@@ -59,6 +59,25 @@ in `compare`.
     lean      examples/spring.csv     70     100    10  168,000  584,000  93.4%
     streamed  examples/autumn.csv     85      40    15   22,500  606,500  97.0%
 
+`--have FILE` gives the designs that are already in use. They're never picks, but what they cover
+is covered from the start, so it's left out of `adds` and included in the other volumes. The
+`replaced` table lists those that a pick beats, with the first such pick. If the same name is among
+the files, as in `shortlist *.csv --have live.csv`, it isn't a batch. At least one batch must remain,
+`--have` can be given only once, and so can `-`.
+
+    $ tradeoffs shortlist examples/autumn.csv --have examples/live.csv \
+        --worst delay=100,memory=500,cost=40 -n 2
+    shortlist: 2 of 4 results
+    volume: 584,000 of 609,000
+    in use: 1 acceptable, 1 unacceptable, covering 360,000
+
+    pick   delay  memory  cost     adds  covered  share
+    lean      70     100    10  180,000  540,000  88.7%
+    tuned     35     180    20   44,000  584,000  95.9%
+
+    replaced  delay  memory  cost  by
+    balanced     40     200    20  tuned
+
 `compare` takes two or more batches. `alone` is the volume that no other batch covers. It then lists
 each batch's kept results that no other batch matches or beats, with what each by itself `adds` to
 the other batches. Those can overlap, so they needn't sum to `alone`.

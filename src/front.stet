@@ -101,7 +101,7 @@ pub data Kept { trial: Trial, unique: Integer }
 // `winner` is the position, among the kept trials, of the first that beats this one.
 pub data Beaten { trial: Trial, winner: Size }
 
-spec fn has_first_winner(beaten: Beaten, kept: [Trial]) -> Bool {
+pub spec fn has_first_winner(beaten: Beaten, kept: [Trial]) -> Bool {
   beaten.winner < kept.size
     and kept[beaten.winner].box.beats(beaten.trial.box)
     and every earlier in 0..beaten.winner { not kept[earlier].box.beats(beaten.trial.box) }
@@ -133,7 +133,7 @@ pub fn summarize(trials: [Trial]) -> Summary {
   }
 }
 
-fn beaten_by(kept: [Trial], trials: [Trial]) -> List<Beaten> {
+pub fn beaten_by(kept: [Trial], trials: [Trial]) -> List<Beaten> {
   claim result.map(each => each.trial) == trials.filter(trial => is_beaten(trial, kept))
   claim every each in result { has_first_winner(each, kept) }
 

@@ -27,9 +27,11 @@ type Files = List<cli.FileOrDash>
 data Shortlist {
   files: List<cli.FileOrDash>,  // the batches to pick from, all together
   count: Count = 5,             // how many designs to pick, at most
+  have: cli.FileOrDash?,        // the designs in use, which the picks add to or replace
 }
-  where uses_of_stdin(files) <= 1, "standard input can be named only once",
-    files.size >= 1, "shortlist needs at least one batch to pick from"
+  where uses_of_stdin(files) + (if have?.text() == "-" { 1 } else { 0 }) <= 1,
+    "standard input can be named only once",
+    batch_files(files, have).size >= 1, "shortlist needs at least one batch to pick from"
 
 type Count = Int where it >= 1
 
@@ -37,7 +39,9 @@ Options is cli.Cli {
   worst as "-w --worst LIMITS", maximize as "--maximize NAMES", command as "COMMAND"
 }
 
-Shortlist is cli.Cli { files as "FILES", count as "-n --count" }
+Shortlist is cli.Cli {
+  files as "FILES", count as "-n --count", have as "--have FILE"
+}
 
 type BadInput { message: LogLine }
 
@@ -78,21 +82,40 @@ fn without_repeats(files: [cli.FileOrDash]) -> List<cli.FileOrDash> {
   firsts
 }
 
+// The file of the designs in use isn't one of the batches, even if it's named among them.
+fn batch_files(files: [cli.FileOrDash], have: cli.FileOrDash?) -> List<cli.FileOrDash> {
+  claim result.map(file => file.text())
+    == names_among(files, files.size).filter(name => have?.text() != name)
+
+  without_repeats(files).filter(file => have?.text() != file.text())
+}
+
+// std/cli would keep the last --have, and so lose the designs of the first. It can only refuse
+// repeats of every option at once, and its help says of any List that it can be repeated.
+fn repeats_have(args: [Text]) -> Bool {
+  options = args[..args.find("--") else args.size]
+  options.count(arg => arg == "--have" or arg.starts_with("--have=")) > 1
+}
+
 fn run(command: Command, measures: Measures) -> Text {
   claim before report.compare(names, _, _) {
     command is :compare(files) and names == names_among(files, files.size)
   }
 
-  claim before report.shortlist(names, _, _, _) {
-    command is :shortlist(wanted) and names == names_among(wanted.files, wanted.files.size)
+  claim before report.shortlist(names, _, _, _, _) {
+    command is :shortlist(wanted)
+      and names
+        == names_among(wanted.files, wanted.files.size).filter(name => wanted.have?.text() != name)
   }
 
   match command {
     :volume(file) => report.volume(read_batch(file, measures), measures)
     :shortlist(wanted) => {
-      files = without_repeats(wanted.files)
+      files = batch_files(wanted.files, wanted.have)
       names: List<Text> = files.map(file => file.text())
-      report.shortlist(names, files.map(file => read_batch(file, measures)), measures, wanted.count)
+      offered = files.map(file => read_batch(file, measures))
+      in_use = wanted.have.map(file => read_batch(file, measures))
+      report.shortlist(names, offered, in_use, measures, wanted.count)
     }
     :compare(typed) => {
       files = without_repeats(typed)
@@ -104,6 +127,10 @@ fn run(command: Command, measures: Measures) -> Text {
 
 fn main() -> u8 {
   options = cli.read<Options>("tradeoffs") catch e { return cli.report(e) }
+  if repeats_have(Env.args().map(arg => copy arg.text())) {
+    return cli.report(cli.invalid("tradeoffs", "--have can be given only once"))
+  }
+
   chosen = measures.parse(options.worst, options.maximize) catch e {
     return cli.report(cli.invalid("tradeoffs", "{e}"))
   }

@@ -296,6 +296,102 @@ test "shortlist needs a batch, and can't read standard input twice" with scenari
   })
 }
 
+test "the picks add to the designs in use, and may replace them" with scenarios {
+  with_tool(() => {
+    write_file("autumn.csv", autumn)
+    write_file("live.csv", "design,delay,memory,cost\nbalanced,40,200,20\nbatched,120,50,5\n")
+    files = each("autumn.csv", "live.csv autumn.csv")
+    options = "--worst delay=100,memory=500,cost=40 --have live.csv -n 2"
+    expect run_command("shortlist {files} {options}") == printed("""
+      shortlist: 2 of 4 results
+      volume: 584,000 of 609,000
+      in use: 1 acceptable, 1 unacceptable, covering 360,000
+
+      pick   delay  memory  cost     adds  covered  share
+      lean      70     100    10  180,000  540,000  88.7%
+      tuned     35     180    20   44,000  584,000  95.9%
+
+      replaced  delay  memory  cost  by
+      balanced     40     200    20  tuned
+      """)
+  })
+}
+
+test "a design in use is replaced by the first pick that beats it" with scenarios {
+  with_tool(() => {
+    write_file("a.csv", "design,delay,cost\nt1,2,6\nt2,8,1\nt3,5,5\n")
+    write_file("b.csv", "design,delay,cost\nt1,6,3\nt2,11,0\n")
+    write_file("live.csv", "design,delay,cost\nold,7,7\nsame,8,1\nolder,3,8\nhuge,1,12\n")
+    files = "b.csv a.csv live.csv b.csv"
+    expect run_command("shortlist {files} --worst delay=10,cost=10 --have live.csv") == printed("""
+      shortlist: 3 of 5 results
+      volume: 49 of 49
+      in use: 3 acceptable, 1 unacceptable, covering 29
+
+      pick  batch  delay  cost  adds  covered   share
+      t1    a.csv      2     6    13       42   85.7%
+      t1    b.csv      6     3     6       48   98.0%
+      t3    a.csv      5     5     1       49  100.0%
+
+      replaced  delay  cost  by  batch
+      old           7     7  t1  a.csv
+      older         3     8  t1  a.csv
+      """)
+  })
+}
+
+test "another spelling of the file in use is a batch, which adds nothing" with scenarios {
+  with_tool(() => {
+    expect run_command("shortlist ./first --have first -w delay=10,cost=10") == printed("""
+      shortlist: 0 of 5 results
+      volume: 39 of 39
+      in use: 4 acceptable, 1 unacceptable, covering 39
+      """)
+  })
+}
+
+test "--have takes one file, which can't be the only batch" with scenarios {
+  with_tool(() => {
+    write_file("live.csv", "design,delay,cost\nold,5,0\n")
+    worst = "--worst delay=10,cost=10"
+    for files in ["", "live.csv", "live.csv live.csv"] {
+      expect run_command("shortlist {files} {worst} --have live.csv")
+        == refused(2, "shortlist needs at least one batch to pick from (see --help)")
+    }
+
+    for files in ["-", "first -"] {
+      expect run_command("shortlist {files} {worst} --have -", first)
+        == refused(2, "standard input can be named only once (see --help)")
+    }
+
+    for earlier in ["--have live.csv", "--have=other", "--have -"] {
+      expect run_command("shortlist {earlier} first {worst} --have live.csv")
+        == refused(2, "--have can be given only once (see --help)")
+    }
+
+    // After --, this is just a file's name.
+    write_file("--have", first)
+    expect run_command("shortlist {worst} --have live.csv -- --have").exit_code == 0
+  })
+}
+
+test "a bad file of designs in use exits with 1, and is named" with scenarios {
+  with_tool(() => {
+    command = "shortlist first --have live -w delay=10,cost=10"
+    expect run_command(command) == refused(1, `"live": no such file or folder`)
+    write_file("live", "delay\n")
+    expect run_command(command) == refused(1, "live: the header has no column named cost")
+  })
+}
+
+test "only shortlist takes its options" with scenarios {
+  with_tool(() => {
+    command = each("volume first", "compare first -")
+    expect run_command("{command} --have first -w delay=10,cost=10")
+      == refused(2, "unknown option --have (see --help)")
+  })
+}
+
 test "results have different names after an empty line" with scenarios {
   with_tool(() => {
     input = "design,delay,cost\n\nx,2,8\nx,5,5\nx (line 4),8,1\n"
@@ -410,11 +506,11 @@ test "damaged input is either refused or measured" (position: u16, new_byte: u8?
 }
 
 // Runs a command on all of a study's batches, and compares all that it prints with the model.
-fn expect_report(study: Study, command: Str, expected: Str) {
+fn expect_report(study: Study, command: Str, expected: Str, input: Str = "") {
   with_tool(() => {
     for sheet in study.sheets { write_file(sheet.name, study.csv(sheet)) }
     files = study.sheets.map(sheet => "'{sheet.name}'").join(" ")
-    run = run_command("{command} {files} {study.options()}")
+    run = run_command("{command} {files} {study.options()}", input)
     expect CommandResult { ..run, stdout: model.unpadded(run.stdout) }
       == CommandResult { stdout: expected }
   })
@@ -434,6 +530,14 @@ test "shortlist prints what the model does" (seed: u32) with scenarios {
 test "shortlist prints what the model does for several batches" (seed: u32) with scenarios {
   study = model.study(seed, each(2..=4), sheet_count: each(2, 4))
   expect_report(study, "shortlist -n 99", study.shortlist_report(99))
+}
+
+test "shortlist prints what the model does with designs in use" (seed: u32) with scenarios {
+  var study = model.study(seed, each(2..=4), sheet_count: each(2, 4))
+  have = study.sheets.remove(0)
+  count = each(2, 99)
+  command = "shortlist -n {count} --have -"
+  expect_report(study, command, study.shortlist_report(count, have), input: study.csv(have))
 }
 
 test "compare prints what the model does" (seed: u32) with scenarios {

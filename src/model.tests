@@ -191,29 +191,43 @@ fn Study.with_batch(self, design: Design) -> Text {
   "{design.name} {@sheets.filter(sheet => sheet.designs.has(design))[0].name}"
 }
 
-pub fn Study.shortlist_report(self, count: Int) -> Text {
+pub fn Study.shortlist_report(self, count: Int, have: Sheet? = none) -> Text {
   designs = @sheets.flat_map(sheet => sheet.designs)
-  total = @volume(designs)
+  owned: List<Design> = have?.designs else []
+  in_use = owned.filter(design => design.is_acceptable())
+  total = @volume(in_use + designs)
   var picks = List<Design>(), rows = List<Text>()
-  while picks.size < count and @volume(picks) < total {
+  while picks.size < count and @volume(in_use + picks) < total {
+    built = in_use + picks
     var best = designs[0]
     for design in designs {
-      if @volume(picks + [design]) > @volume(picks + [best]) { best = design }
+      if @volume(built + [design]) > @volume(built + [best]) { best = design }
     }
 
-    covered = @volume(picks + [best])
-    adds = covered - @volume(picks)
+    covered = @volume(built + [best])
+    adds = covered - @volume(built)
     volumes = "{adds.with_commas()} {covered.with_commas()} {share(covered, total)}"
     rows.push(@row(Design { ..best, name: @with_batch(best) }, volumes))
     picks.push(best)
   }
 
+  var replaced = List<Text>()
+  for design in in_use {
+    winners = picks.filter(pick => pick.beats(design))
+    if not winners.is_empty() { replaced.push(@row(design, @with_batch(winners[0]))) }
+  }
+
+  var report = "shortlist: {picks.size} of {designs.size.with_noun("result", "results")}\n"
+  report.add("volume: {@volume(in_use + picks).with_commas()} of {total.with_commas()}\n")
+  if have is not none {
+    report.add("in use: {in_use.size} acceptable, {owned.size - in_use.size} unacceptable, ")
+    report.add("covering {@volume(in_use).with_commas()}\n")
+  }
+
   batch = if @sheets.size > 1 { " batch" } else { "" }
-  unpadded(
-    "shortlist: {picks.size} of {designs.size.with_noun("result", "results")}\n"
-      + "volume: {@volume(picks).with_commas()} of {total.with_commas()}\n"
-      + @listing("pick{batch}", "adds covered share", rows)
-  )
+  report.add(@listing("pick{batch}", "adds covered share", rows))
+  report.add(@listing("replaced", "by{batch}", replaced))
+  unpadded(report)
 }
 
 pub fn Study.compare_report(self) -> Text {

@@ -61,26 +61,77 @@ fn reject_table(rejects: [Reject], measures: Measures) -> Text {
   table.text()
 }
 
-pub fn shortlist(names: [Text], batches: [Batch], measures: Measures, count: Int) -> Text {
+pub fn shortlist(
+  names: [Text],
+  batches: [Batch],
+  in_use: Batch?,
+  measures: Measures,
+  count: Int,
+) -> Text {
   require names.size == batches.size, count >= 0
   claim terminates
 
-  picking.Summary { picks, covered, total } = picking.summarize(batches, count)
-  extras: List<Text> = ["adds", "covered", "share"]
-  var table = Table.of_results("pick", measures, extras, labels: batch_heading(batches))
-  for pick in picks {
-    volumes = [grouped(pick.adds), grouped(pick.covered), percent(pick.covered, total)]
-    table.add_result(pick.trial.name, pick.trial.scores, volumes, batch_cell(pick, names, batches))
-  }
-
+  picking.Summary { picks, replaced, already, covered, total } =
+    picking.summarize(batches, in_use?.trials else [], count)
   row_count = batches.sum(batch => batch.size())
-  summary = """
+  var summary = """
     shortlist: {picks.size} of {row_count.with_noun("result", "results")}
     volume: {grouped(covered)} of {grouped(total)}
 
     """
 
-  paragraphs([summary, table.text()])
+  if in_use is some(have) {
+    counts = "{have.trials.size} acceptable, {have.rejects.size} unacceptable"
+    summary.add("in use: {counts}, covering {grouped(already)}\n")
+  }
+
+  paragraphs([
+    summary,
+    pick_table(picks, total, names, batches, measures),
+    replaced_table(replaced, picks, names, batches, measures),
+  ])
+}
+
+fn pick_table(
+  picks: [Pick],
+  total: Integer,
+  names: [Text],
+  batches: [Batch],
+  measures: Measures,
+) -> Text {
+  proved require names.size == batches.size
+  proved require every pick in picks { trials_in(batches).has(pick.trial) }
+  proved require every pick in picks { 0 <= pick.covered.value() <= total.value() }
+
+  var table =
+    Table.of_results("pick", measures, ["adds", "covered", "share"], labels: batch_heading(batches))
+  for pick in picks {
+    volumes = [grouped(pick.adds), grouped(pick.covered), percent(pick.covered, total)]
+    table.add_result(pick.trial.name, pick.trial.scores, volumes, batch_cell(pick, names, batches))
+  }
+
+  table.text()
+}
+
+fn replaced_table(
+  replaced: [Beaten],
+  picks: [Pick],
+  names: [Text],
+  batches: [Batch],
+  measures: Measures,
+) -> Text {
+  proved require names.size == batches.size
+  proved require every pick in picks { trials_in(batches).has(pick.trial) }
+  proved require every each in replaced { each.winner < picks.size }
+
+  var table = Table.of_results("replaced", measures, ["by"] + batch_heading(batches), :left)
+  for each in replaced {
+    winner = picks[each.winner]
+    by = [winner.trial.name] + batch_cell(winner, names, batches)
+    table.add_result(each.trial.name, each.trial.scores, by)
+  }
+
+  table.text()
 }
 
 // The shortlist's tables have a batch column only if there are several batches.

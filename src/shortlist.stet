@@ -2,25 +2,34 @@
 part proofs/shortlist
 
 import big { Integer }
-import ./batches { Batch, Trial, is_batch_of, is_scored, pooled, trials_in }
+import ./batches { Batch, Trial, boxes_of, is_batch_of, is_scored, pooled, trials_in }
 import ./boxes { Box, max_axes }
 import ./cells
-import ./front { cells_of, front_of, is_beaten, is_matched }
+import ./front { Beaten, cells_of, front_of, has_first_winner, is_beaten, is_matched }
 import ./measures { Measures, scores_beat }
 import ./volume
 
-// `covered` is the volume of this pick together with those before it.
+// `covered` is the volume of this pick together with those before it and the designs in use.
 pub data Pick { trial: Trial, adds: Integer, covered: Integer }
 
-// `covered` is the volume of all the picks, and `total` is that of every result.
-pub data Summary { picks: List<Pick>, covered: Integer, total: Integer }
+pub data Summary {
+  picks: List<Pick>,
+  replaced: List<Beaten>,  // the designs in use that a pick beats, whose winners are among `picks`
+  already: Integer,        // the volume of the designs in use
+  covered: Integer,        // with all the picks too
+  total: Integer,          // with every result of the batches
+}
 
 // `bound` is what the trial added when it was last measured. Later picks can only lower that.
 data Candidate { trial: Trial, bound: Integer }
 
-spec fn picked(picks: [Pick]) -> [Box] { picks.map(pick => pick.trial.box) }
+spec fn cover(in_use: [Trial], picks: [Pick]) -> [Box] {
+  in_use.map(trial => trial.box) + picks.map(pick => pick.trial.box)
+}
 
-spec fn cells_in(picks: [Pick]) -> Int { cells.count(picked(picks), max_axes) }
+spec fn cells_in(in_use: [Trial], picks: [Pick]) -> Int {
+  cells.count(cover(in_use, picks), max_axes)
+}
 
 spec fn gain(trial: Trial, chosen: [Box]) -> Int { cells.gain(trial.box, chosen, max_axes) }
 
@@ -39,34 +48,44 @@ spec fn wins_ties(trial: Trial, chosen: [Box], trials: [Trial]) -> Bool {
 }
 
 // Works out the figures that the shortlist command prints.
-pub fn summarize(batches: [Batch], count: Int) -> Summary {
+pub fn summarize(batches: [Batch], in_use: [Trial], count: Int) -> Summary {
   require count >= 0
-  claim result.picks == choose(pooled(batches), count)
-  claim result.covered.value() == cells_in(result.picks)
-  claim result.total.value() == cells_of(trials_in(batches))
+  spec winners = result.picks.map(pick => pick.trial)
+  claim result.picks == choose(pooled(batches), in_use, result.already, count)
+  claim result.already.value() == cells_of(in_use)
+  claim result.covered.value() == cells_in(in_use, result.picks)
+  claim result.total.value() == cells_of(in_use + trials_in(batches))
+  claim result.replaced.map(each => each.trial) == in_use.filter(trial => is_beaten(trial, winners))
+  claim every each in result.replaced { has_first_winner(each, winners) }
 
-  // The picks never claim more than the batches have, and leave nothing out while there's room.
+  // The picks never claim more than the files have, and leave nothing out while there's room.
   claim result.covered.value() <= result.total.value()
   claim every pick in result.picks { 0 <= pick.covered.value() <= result.total.value() }
   claim result.picks.size == count or result.covered.value() == result.total.value()
 
   trials = pooled(batches)
-  picks = choose(trials, count)
-  proof cells.grows(picked(picks), trials.map(trial => trial.box), max_axes)
-  prove every at in 0..picks.size { cells_in(picks[..at + 1]) <= cells_in(picks) } by {
-    cells.grows(picked(picks[..at + 1]), picked(picks), max_axes)
+  already = front.total_volume(in_use)
+  picks = choose(trials, in_use, already, count)
+  spec all = (in_use + trials).map(trial => trial.box)
+  proof cells.grows(cover(in_use, picks), all, max_axes)
+  prove every at in 0..picks.size {
+    cells_in(in_use, picks[..at + 1]) <= cells_in(in_use, picks)
+  } by {
+    cells.grows(cover(in_use, picks[..at + 1]), cover(in_use, picks), max_axes)
   }
 
-  prove if picks.size < count { cells_of(trials) <= cells_in(picks) } by {
-    cells.nothing_to_gain(trials.map(trial => trial.box), picked(picks), max_axes)
-    cells.grows(
-      trials.map(trial => trial.box),
-      picked(picks) + trials.map(trial => trial.box),
-      max_axes,
-    )
+  prove if picks.size < count { cells_of(in_use + trials) <= cells_in(in_use, picks) } by {
+    cells.nothing_to_gain(trials.map(trial => trial.box), cover(in_use, picks), max_axes)
+    cells.grows(all, cover(in_use, picks) + trials.map(trial => trial.box), max_axes)
   }
 
-  Summary { covered: covered_by(picks), total: front.total_volume(trials), picks }
+  Summary {
+    replaced: front.beaten_by(picks.map(pick => pick.trial), in_use),
+    covered: covered_by(picks, already),
+    total: front.total_volume(in_use + trials),
+    already,
+    picks,
+  }
 }
 
 // Finds the batch that a pick came from. If several have that very result, the first won the tie.
@@ -84,11 +103,13 @@ pub proof fn no_row_beats_a_pick(
   rows: [List<Int>],
   batch: Batch,
   batches: [Batch],
+  in_use: [Trial],
   count: Int,
 ) {
-  require is_batch_of(batch, rows, measures), batches.has(batch), count >= 0
+  require is_batch_of(batch, rows, measures), count >= 0
+  require batches.has(batch) or batch.trials == in_use
   require every trial in trials_in(batches) { is_scored(trial, measures) }
-  claim if summarize(batches, count) returns summary {
+  claim if summarize(batches, in_use, count) returns summary {
     every pick in summary.picks {
       every row in rows { not scores_beat(measures, row, pick.trial.scores) }
     }
@@ -103,44 +124,43 @@ pub proof fn no_row_beats_a_pick(
   }
 }
 
-spec fn are_running_totals(picks: [Pick]) -> Bool {
-  every at, pick in picks { pick.covered.value() == cells_in(picks[..at + 1]) }
+spec fn are_running_totals(in_use: [Trial], picks: [Pick]) -> Bool {
+  every at, pick in picks { pick.covered.value() == cells_in(in_use, picks[..at + 1]) }
 }
 
-fn covered_by(picks: [Pick]) -> Integer {
-  proved require are_running_totals(picks)
-  claim result.value() == cells_in(picks)
+fn covered_by(picks: [Pick], already: Integer) -> Integer { picks.last()?.covered else already }
 
-  proof cells.nothing_is_empty(max_axes)
-  picks.last()?.covered else Integer.from_int(0)
-}
-
-// Picks up to `count` results, each time the one that adds the most to those before it.
-pub fn choose(trials: [Trial], count: Int) -> List<Pick> {
+// Picks up to `count` results, each time the one that adds the most to the designs in use and the
+// picks before it. `already` is the volume of the designs in use.
+pub fn choose(trials: [Trial], in_use: [Trial], already: Integer, count: Int) -> List<Pick> {
   require count >= 0
+  proved require already.value() == cells_of(in_use)
   claim result.size <= count
   claim every pick in result { trials.has(pick.trial) and not is_beaten(pick.trial, trials) }
-  claim every at, pick in result { is_best(pick, picked(result[..at]), trials) }
+
+  // Nobody is told to build what they already have, or something worse.
+  claim every pick in result { not is_matched(pick.trial, in_use) }
+  claim every at, pick in result { is_best(pick, cover(in_use, result[..at]), trials) }
   claim every at, pick in result {
-    wins_ties(pick.trial, picked(result[..at]), front_of(trials))
+    wins_ties(pick.trial, cover(in_use, result[..at]), front_of(trials))
   }
 
-  claim are_running_totals(result)
-  claim result.size == count or every trial in trials { gain(trial, picked(result)) <= 0 }
+  claim are_running_totals(in_use, result)
+  claim result.size == count or every trial in trials { gain(trial, cover(in_use, result)) <= 0 }
 
   kept = front.unbeaten(trials)
   var candidates = kept.map(trial => Candidate { trial, bound: trial.box.volume() })
   var picks = List<Pick>()
   while picks.size < count {
     invariant entrants(candidates) == kept
-    invariant are_bounded(candidates, picked(picks))
-    invariant are_running_totals(picks)
+    invariant are_bounded(candidates, cover(in_use, picks))
+    invariant are_running_totals(in_use, picks)
 
-    chosen = picks.map(each => each.trial.box)
+    chosen = boxes_of(in_use) + picks.map(each => each.trial.box)
     proof front_gains_most(trials, kept, chosen)
-    pick = next_pick(edit candidates, chosen, covered_by(picks)) else break
+    pick = next_pick(edit candidates, chosen, covered_by(picks, already)) else break
     proof bounds_last(candidates, chosen, pick.trial.box)
-    prove picked(picks + [pick]) == chosen + [pick.trial.box]
+    prove cover(in_use, picks + [pick]) == chosen + [pick.trial.box]
     picks.push(pick)
   }
 

@@ -1,10 +1,10 @@
 import ./grid { Point, count_cells, trials_of }
 
 // Measures every trial in every round, beaten or not.
-fn plain_shortlist(trials: [Trial], count: Int) -> List<Pick> {
+fn plain_shortlist(trials: [Trial], count: Int, in_use: [Trial] = []) -> List<Pick> {
   var picks = List<Pick>()
   for _ in 0..count {
-    chosen = picks.map(pick => pick.trial)
+    chosen = in_use + picks.map(pick => pick.trial)
     var best: Trial? = none, most = 0
     for trial in trials {
       adds = count_cells(chosen + [trial]) - count_cells(chosen)
@@ -19,11 +19,23 @@ fn plain_shortlist(trials: [Trial], count: Int) -> List<Pick> {
   picks
 }
 
+fn picks_from(trials: [Trial], count: Int, in_use: [Trial] = []) -> List<Pick> {
+  summarize([Batch { trials, rejects: [] }], in_use, count).picks
+}
+
 test "the shortlist matches a plain greedy choice" (points: List<Point>, count: u8) {
   trials = trials_of(points)
-  picks = choose(trials, count)
+  picks = picks_from(trials, count)
   expect picks == plain_shortlist(trials, count)
   expect not picks.any(pick => grid.is_beaten(pick.trial, trials))
+}
+
+test "the picks add to the designs in use" (points: List<Point>, have: List<Point>, count: u8) {
+  trials = trials_of(points)
+  in_use = trials_of(have)
+  picks = picks_from(trials, count, in_use)
+  expect picks == plain_shortlist(trials, count, in_use)
+  expect not picks.any(pick => grid.is_beaten(pick.trial, in_use + trials))
 }
 
 test "ties go to the earlier row, on a front that's full of them" {
@@ -37,13 +49,13 @@ test "ties go to the earlier row, on a front that's full of them" {
   }
 
   trials = trials_of(points)
-  expect choose(trials, 99) == plain_shortlist(trials, 99)
-  expect choose(trials, 99).size == trials.size
+  expect picks_from(trials, 99) == plain_shortlist(trials, 99)
+  expect picks_from(trials, 99).size == trials.size
 }
 
 test "a duplicate or a flat box isn't picked, even if there's room" {
   best = Point { scores: [1, 1, 1, 1] }
   trials = trials_of([Point { scores: [0, 0, 0, grid.worst] }, best, best])
   whole = Integer.from_int(81)
-  expect choose(trials, 3) == [Pick { trial: trials[1], adds: whole, covered: whole }]
+  expect picks_from(trials, 3) == [Pick { trial: trials[1], adds: whole, covered: whole }]
 }
