@@ -78,6 +78,20 @@ the files, as in `shortlist *.csv --have live.csv`, it isn't a batch. At least o
     replaced  delay  memory  cost  by
     balanced     40     200    20  tuned
 
+`--until N` stops as soon as at least N% of the total is covered, where N is a whole number from 1 to
+100. It goes by the exact volumes, and not the rounded share. The limit of five doesn't apply, but
+`-n` does if it's given, and may end the list with the target `not reached`. The exit code is still 0.
+
+    $ tradeoffs shortlist examples/spring.csv --worst delay=100,memory=500,cost=40 --until 98
+    shortlist: 3 of 6 results
+    volume: 560,000 of 567,500
+    target: 98% reached
+
+    pick      delay  memory  cost     adds  covered  share
+    balanced     40     200    20  360,000  360,000  63.4%
+    lean         70     100    10  180,000  540,000  95.2%
+    cached       20     400    30   20,000  560,000  98.7%
+
 `compare` takes two or more batches. `alone` is the volume that no other batch covers. It then lists
 each batch's kept results that no other batch matches or beats, with what each by itself `adds` to
 the other batches. Those can overlap, so they needn't sum to `alone`.

@@ -3,9 +3,11 @@ must only panic explicitly
 
 import cli
 import io
+import system
 import ./batches { Batch }
 import ./measures { Measures }
 import ./report
+import ./shortlist { Percent }
 
 // Measures competing designs by the exact volume that they dominate.
 // A FILE is CSV with a header row and names in its first column, or - for standard input.
@@ -17,7 +19,8 @@ data Options {
 
 type Command =
   | volume(file: cli.FileOrDash)  // show a batch's volume, and what each design alone adds to it
-  | shortlist(Shortlist)  // pick the designs that add the most volume, from one or more FILES
+  // pick the designs that add the most volume to any you --have, --until a target
+  | shortlist(Shortlist)
   | compare(files: Files)  // compare batches, and list the tradeoffs that only one offers
 
 type Files = List<cli.FileOrDash>
@@ -26,14 +29,17 @@ type Files = List<cli.FileOrDash>
 
 data Shortlist {
   files: List<cli.FileOrDash>,  // the batches to pick from, all together
-  count: Count = 5,             // how many designs to pick, at most
-  have: cli.FileOrDash?,        // the designs in use, which the picks add to or replace
+  count: Count?,  // how many designs to pick, at most: 5 by default, or any number with --until
+  have: cli.FileOrDash?,  // the designs in use, which the picks add to or replace
+  until: Percent?,  // stop once N% of the total volume is covered
 }
   where uses_of_stdin(files) + (if have?.text() == "-" { 1 } else { 0 }) <= 1,
     "standard input can be named only once",
     batch_files(files, have).size >= 1, "shortlist needs at least one batch to pick from"
 
 type Count = Int where it >= 1
+
+const default_count = 5
 
 Options is cli.Cli {
   worst as "-w --worst LIMITS", maximize as "--maximize NAMES", command as "COMMAND"
@@ -102,7 +108,7 @@ fn run(command: Command, measures: Measures) -> Text {
     command is :compare(files) and names == names_among(files, files.size)
   }
 
-  claim before report.shortlist(names, _, _, _, _) {
+  claim before report.shortlist(names, _, _, _, _, _) {
     command is :shortlist(wanted)
       and names
         == names_among(wanted.files, wanted.files.size).filter(name => wanted.have?.text() != name)
@@ -115,7 +121,8 @@ fn run(command: Command, measures: Measures) -> Text {
       names: List<Text> = files.map(file => file.text())
       offered = files.map(file => read_batch(file, measures))
       in_use = wanted.have.map(file => read_batch(file, measures))
-      report.shortlist(names, offered, in_use, measures, wanted.count)
+      count = wanted.count else if wanted.until is none { default_count } else { system.no_limit }
+      report.shortlist(names, offered, in_use, measures, count, wanted.until)
     }
     :compare(typed) => {
       files = without_repeats(typed)

@@ -384,11 +384,99 @@ test "a bad file of designs in use exits with 1, and is named" with scenarios {
   })
 }
 
+test "a target goes by the exact volumes, and not the rounded share" with scenarios {
+  with_tool(() => {
+    input = "design,delay,cost\nwide,5,5\nfast,0,20\ncheap,84,0\n"
+    expect run_command("shortlist - --worst delay=100,cost=100 --until 95", input) == printed("""
+      shortlist: 2 of 3 results
+      volume: 9,425 of 9,505
+      target: 95% reached
+
+      pick  delay  cost   adds  covered  share
+      wide      5     5  9,025    9,025  95.0%
+      fast      0    20    400    9,425  99.2%
+      """)
+  })
+}
+
+test "a target lifts the limit of five, but not that of -n" with scenarios {
+  with_tool(() => {
+    input = "design,delay,cost\n" + List.filled_by(10, at => "s{at},{at},{9 - at}\n").join("")
+    command = "shortlist - --worst delay=10,cost=10 --until 95"
+    expect run_command(command, input) == printed("""
+      shortlist: 8 of 10 results
+      volume: 53 of 55
+      target: 95% reached
+
+      pick  delay  cost  adds  covered  share
+      s4        4     5    30       30  54.5%
+      s7        7     2     9       39  70.9%
+      s1        1     8     6       45  81.8%
+      s2        2     7     2       47  85.5%
+      s5        5     4     2       49  89.1%
+      s8        8     1     2       51  92.7%
+      s0        0     9     1       52  94.5%
+      s3        3     6     1       53  96.4%
+      """)
+    expect run_command("{command} -n 2", input) == printed("""
+      shortlist: 2 of 10 results
+      volume: 39 of 55
+      target: 95% not reached
+
+      pick  delay  cost  adds  covered  share
+      s4        4     5    30       30  54.5%
+      s7        7     2     9       39  70.9%
+      """)
+
+    // The last of each counts, and a target that the last pick meets is reached.
+    expect run_command("shortlist - -n 2 --until 1 -w delay=10,cost=10 -n 8 --until 95", input)
+      == run_command(command, input)
+  })
+}
+
+test "a target can be reached with no picks" with scenarios {
+  with_tool(() => {
+    write_file("a.csv", "design,delay,cost\nnew,0,0\n")
+    command = "shortlist a.csv --worst delay=10,cost=10 --have - --until 50"
+    expect run_command(command, "design,delay,cost\nold,5,0\n") == printed("""
+      shortlist: 0 of 1 result
+      volume: 50 of 100
+      in use: 1 acceptable, 0 unacceptable, covering 50
+      target: 50% reached
+      """)
+    expect run_command("shortlist a.csv --worst delay=0,cost=10 --until 100")
+      == printed("shortlist: 0 of 1 result\nvolume: 0 of 0\ntarget: 100% reached")
+  })
+}
+
+test "a target is a whole percentage from 1 to 100" with scenarios {
+  with_tool(() => {
+    command = "shortlist first -w delay=10,cost=10 --until"
+    for target in ["0", "101", "-5"] {
+      expect run_command("{command} {target}")
+        == refused(2, "--until must be 1 to 100 (see --help)")
+    }
+
+    for target in ["95.5", "95%", "all", "''"] {
+      expect run_command("{command} {target}")
+        == refused(2, "--until has to be an integer (see --help)")
+    }
+  })
+}
+
+test "the help shows several files, --have and --until" with scenarios {
+  with_tool(() => {
+    help = run_command(each("--help", "shortlist --help")).stdout
+    expect help.contains("FILES...") and help.contains("--have") and help.contains("--until")
+  })
+}
+
 test "only shortlist takes its options" with scenarios {
   with_tool(() => {
     command = each("volume first", "compare first -")
-    expect run_command("{command} --have first -w delay=10,cost=10")
-      == refused(2, "unknown option --have (see --help)")
+    option = each("--have", "--until")
+    expect run_command("{command} {option} 50 -w delay=10,cost=10")
+      == refused(2, "unknown option {option} (see --help)")
   })
 }
 
@@ -538,6 +626,16 @@ test "shortlist prints what the model does with designs in use" (seed: u32) with
   count = each(2, 99)
   command = "shortlist -n {count} --have -"
   expect_report(study, command, study.shortlist_report(count, have), input: study.csv(have))
+}
+
+test "shortlist prints what the model does with a target" (seed: u32, until: Percent)
+    with scenarios {
+  var study = model.study(seed, each(2..=4), sheet_count: 3)
+  have = study.sheets.remove(0)
+  expect_report(study, "shortlist --until {until}", study.shortlist_report(99, none, until))
+
+  command = "shortlist --until {until} -n 2 --have -"
+  expect_report(study, command, study.shortlist_report(2, have, until), input: study.csv(have))
 }
 
 test "compare prints what the model does" (seed: u32) with scenarios {

@@ -191,7 +191,11 @@ fn Study.with_batch(self, design: Design) -> Text {
   "{design.name} {@sheets.filter(sheet => sheet.designs.has(design))[0].name}"
 }
 
-pub fn Study.shortlist_report(self, count: Int, have: Sheet? = none) -> Text {
+fn is_at_least(part: Int, percent: Int, whole: Int) -> Bool {
+  whole == 0 or 100 * part / whole >= percent
+}
+
+pub fn Study.shortlist_report(self, count: Int, have: Sheet? = none, until: Int? = none) -> Text {
   designs = @sheets.flat_map(sheet => sheet.designs)
   owned: List<Design> = have?.designs else []
   in_use = owned.filter(design => design.is_acceptable())
@@ -199,6 +203,7 @@ pub fn Study.shortlist_report(self, count: Int, have: Sheet? = none) -> Text {
   var picks = List<Design>(), rows = List<Text>()
   while picks.size < count and @volume(in_use + picks) < total {
     built = in_use + picks
+    if until is some(target) and is_at_least(@volume(built), target, total) { break }
     var best = designs[0]
     for design in designs {
       if @volume(built + [design]) > @volume(built + [best]) { best = design }
@@ -222,6 +227,11 @@ pub fn Study.shortlist_report(self, count: Int, have: Sheet? = none) -> Text {
   if have is not none {
     report.add("in use: {in_use.size} acceptable, {owned.size - in_use.size} unacceptable, ")
     report.add("covering {@volume(in_use).with_commas()}\n")
+  }
+
+  if until is some(target) {
+    is_reached = is_at_least(@volume(in_use + picks), target, total)
+    report.add("target: {target}% {if is_reached { "" } else { "not " }}reached\n")
   }
 
   batch = if @sheets.size > 1 { " batch" } else { "" }

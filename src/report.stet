@@ -5,7 +5,7 @@ import ./batches { Batch, Reject, trials_in }
 import ./comparison { Offer }
 import ./front { Beaten, Kept }
 import ./measures { Measures, failed_by }
-import ./shortlist as picking { Pick }
+import ./shortlist as picking { Percent, Pick }
 
 pub fn volume(batch: Batch, measures: Measures) -> Text {
   proved require every reject in batch.rejects { reject.scores.size == measures.size }
@@ -67,12 +67,13 @@ pub fn shortlist(
   in_use: Batch?,
   measures: Measures,
   count: Int,
+  until: Percent?,
 ) -> Text {
   require names.size == batches.size, count >= 0
   claim terminates
 
-  picking.Summary { picks, replaced, already, covered, total } =
-    picking.summarize(batches, in_use?.trials else [], count)
+  picking.Summary { picks, replaced, already, covered, total, is_reached } =
+    picking.summarize(batches, in_use?.trials else [], count, until else 100)
   row_count = batches.sum(batch => batch.size())
   var summary = """
     shortlist: {picks.size} of {row_count.with_noun("result", "results")}
@@ -83,6 +84,10 @@ pub fn shortlist(
   if in_use is some(have) {
     counts = "{have.trials.size} acceptable, {have.rejects.size} unacceptable"
     summary.add("in use: {counts}, covering {grouped(already)}\n")
+  }
+
+  if until is some(target) {
+    summary.add("target: {target}% {if is_reached { "reached" } else { "not reached" }}\n")
   }
 
   paragraphs([

@@ -18,6 +18,20 @@ pub data Summary {
   already: Integer,        // the volume of the designs in use
   covered: Integer,        // with all the picks too
   total: Integer,          // with every result of the batches
+  is_reached: Bool,        // whether `covered` is at least the target
+}
+
+pub type Percent = Int where 1 <= it <= 100
+
+// The share of the total at which picking stops.
+data Target { percent: Percent, total: Integer }
+
+spec fn reaches(covered: Int, percent: Int, total: Int) -> Bool { 100 * covered >= percent * total }
+
+fn Target.is_reached_by(self, covered: Integer) -> Bool {
+  claim result == reaches(covered.value(), @percent, @total.value())
+
+  covered.mul_int(100).compare(@total.mul_int(@percent)) >= 0
 }
 
 // `bound` is what the trial added when it was last measured. Later picks can only lower that.
@@ -40,6 +54,10 @@ spec fn is_best(pick: Pick, chosen: [Box], trials: [Trial]) -> Bool {
     and every trial in trials { gain(trial, chosen) <= pick.adds.value() }
 }
 
+spec fn is_exhausted(trials: [Trial], chosen: [Box]) -> Bool {
+  every trial in trials { gain(trial, chosen) <= 0 }
+}
+
 // Every trial that's listed before this one would add less.
 spec fn wins_ties(trial: Trial, chosen: [Box], trials: [Trial]) -> Bool {
   any at, each in trials {
@@ -47,25 +65,38 @@ spec fn wins_ties(trial: Trial, chosen: [Box], trials: [Trial]) -> Bool {
   }
 }
 
-// Works out the figures that the shortlist command prints.
-pub fn summarize(batches: [Batch], in_use: [Trial], count: Int) -> Summary {
+// Works out the figures that the shortlist command prints. Nothing adds any volume once all of it
+// is covered, so a target of 100% is the same as none.
+pub fn summarize(batches: [Batch], in_use: [Trial], count: Int, percent: Percent) -> Summary {
   require count >= 0
   spec winners = result.picks.map(pick => pick.trial)
-  claim result.picks == choose(pooled(batches), in_use, result.already, count)
+  claim result.picks == choose(pooled(batches), in_use, result.already, count, Target {
+    percent,
+    total: result.total,
+  })
+
   claim result.already.value() == cells_of(in_use)
   claim result.covered.value() == cells_in(in_use, result.picks)
   claim result.total.value() == cells_of(in_use + trials_in(batches))
   claim result.replaced.map(each => each.trial) == in_use.filter(trial => is_beaten(trial, winners))
   claim every each in result.replaced { has_first_winner(each, winners) }
 
-  // The picks never claim more than the files have, and leave nothing out while there's room.
+  // The picks never claim more than the files have.
   claim result.covered.value() <= result.total.value()
   claim every pick in result.picks { 0 <= pick.covered.value() <= result.total.value() }
-  claim result.picks.size == count or result.covered.value() == result.total.value()
+
+  // Picking stops at the count or the target, whichever comes first.
+  claim result.is_reached == reaches(result.covered.value(), percent, result.total.value())
+  claim result.picks.size == count or result.is_reached
+  claim every at in 0..result.picks.size {
+    not reaches(cells_in(in_use, result.picks[..at]), percent, result.total.value())
+  }
 
   trials = pooled(batches)
   already = front.total_volume(in_use)
-  picks = choose(trials, in_use, already, count)
+  target = Target { percent, total: front.total_volume(in_use + trials) }
+  picks = choose(trials, in_use, already, count, target)
+  covered = covered_by(picks, already)
   spec all = (in_use + trials).map(trial => trial.box)
   proof cells.grows(cover(in_use, picks), all, max_axes)
   prove every at in 0..picks.size {
@@ -74,15 +105,18 @@ pub fn summarize(batches: [Batch], in_use: [Trial], count: Int) -> Summary {
     cells.grows(cover(in_use, picks[..at + 1]), cover(in_use, picks), max_axes)
   }
 
-  prove if picks.size < count { cells_of(in_use + trials) <= cells_in(in_use, picks) } by {
+  prove if is_exhausted(trials, cover(in_use, picks)) {
+    cells_of(in_use + trials) <= cells_in(in_use, picks)
+  } by {
     cells.nothing_to_gain(trials.map(trial => trial.box), cover(in_use, picks), max_axes)
     cells.grows(all, cover(in_use, picks) + trials.map(trial => trial.box), max_axes)
   }
 
   Summary {
     replaced: front.beaten_by(picks.map(pick => pick.trial), in_use),
-    covered: covered_by(picks, already),
-    total: front.total_volume(in_use + trials),
+    is_reached: target.is_reached_by(covered),
+    total: target.total,
+    covered,
     already,
     picks,
   }
@@ -105,11 +139,12 @@ pub proof fn no_row_beats_a_pick(
   batches: [Batch],
   in_use: [Trial],
   count: Int,
+  percent: Percent,
 ) {
   require is_batch_of(batch, rows, measures), count >= 0
   require batches.has(batch) or batch.trials == in_use
   require every trial in trials_in(batches) { is_scored(trial, measures) }
-  claim if summarize(batches, in_use, count) returns summary {
+  claim if summarize(batches, in_use, count, percent) returns summary {
     every pick in summary.picks {
       every row in rows { not scores_beat(measures, row, pick.trial.scores) }
     }
@@ -131,8 +166,14 @@ spec fn are_running_totals(in_use: [Trial], picks: [Pick]) -> Bool {
 fn covered_by(picks: [Pick], already: Integer) -> Integer { picks.last()?.covered else already }
 
 // Picks up to `count` results, each time the one that adds the most to the designs in use and the
-// picks before it. `already` is the volume of the designs in use.
-pub fn choose(trials: [Trial], in_use: [Trial], already: Integer, count: Int) -> List<Pick> {
+// picks before it, until the target is reached. `already` is the volume of the designs in use.
+fn choose(
+  trials: [Trial],
+  in_use: [Trial],
+  already: Integer,
+  count: Int,
+  target: Target,
+) -> List<Pick> {
   require count >= 0
   proved require already.value() == cells_of(in_use)
   claim result.size <= count
@@ -146,12 +187,18 @@ pub fn choose(trials: [Trial], in_use: [Trial], already: Integer, count: Int) ->
   }
 
   claim are_running_totals(in_use, result)
-  claim result.size == count or every trial in trials { gain(trial, cover(in_use, result)) <= 0 }
+  claim every at in 0..result.size {
+    not reaches(cells_in(in_use, result[..at]), target.percent, target.total.value())
+  }
+
+  claim result.size == count
+    or reaches(cells_in(in_use, result), target.percent, target.total.value())
+    or is_exhausted(trials, cover(in_use, result))
 
   kept = front.unbeaten(trials)
   var candidates = kept.map(trial => Candidate { trial, bound: trial.box.volume() })
   var picks = List<Pick>()
-  while picks.size < count {
+  while picks.size < count and not target.is_reached_by(covered_by(picks, already)) {
     invariant entrants(candidates) == kept
     invariant are_bounded(candidates, cover(in_use, picks))
     invariant are_running_totals(in_use, picks)

@@ -20,7 +20,7 @@ fn plain_shortlist(trials: [Trial], count: Int, in_use: [Trial] = []) -> List<Pi
 }
 
 fn picks_from(trials: [Trial], count: Int, in_use: [Trial] = []) -> List<Pick> {
-  summarize([Batch { trials, rejects: [] }], in_use, count).picks
+  summarize([Batch { trials, rejects: [] }], in_use, count, 100).picks
 }
 
 test "the shortlist matches a plain greedy choice" (points: List<Point>, count: u8) {
@@ -36,6 +36,24 @@ test "the picks add to the designs in use" (points: List<Point>, have: List<Poin
   picks = picks_from(trials, count, in_use)
   expect picks == plain_shortlist(trials, count, in_use)
   expect not picks.any(pick => grid.is_beaten(pick.trial, in_use + trials))
+}
+
+test "a target only decides where the list ends" (
+  points: List<Point>,
+  have: List<Point>,
+  count: u8,
+  percent: Percent,
+) {
+  trials = trials_of(points)
+  in_use = trials_of(have.first_items(each(0, 2)))
+  all = picks_from(trials, count, in_use)
+  needed = (percent * count_cells(in_use + trials)).ceil_div(100)
+  covers = [count_cells(in_use)] + all.map(pick => pick.covered.to_int() else never)
+  enough = covers.find_where(covered => covered >= needed)
+
+  summary = summarize([Batch { trials, rejects: [] }], in_use, count, percent)
+  expect summary.picks == all[..enough else all.size]
+  expect summary.is_reached == (enough is not none)
 }
 
 test "ties go to the earlier row, on a front that's full of them" {
