@@ -65,21 +65,38 @@ spec fn wins_ties(trial: Trial, chosen: [Box], trials: [Trial]) -> Bool {
   }
 }
 
+// Each pick is the best of `trials` to follow those before it, and says what they cover together.
+spec fn is_greedy(picks: [Pick], trials: [Trial], in_use: [Trial]) -> Bool {
+  every at, pick in picks {
+    is_best(pick, cover(in_use, picks[..at]), trials)
+      and wins_ties(pick.trial, cover(in_use, picks[..at]), trials)
+      and pick.covered.value() == cells_in(in_use, picks[..at + 1])
+  }
+}
+
+// No pick is made once the target is reached.
+spec fn are_needed(picks: [Pick], in_use: [Trial], percent: Int, total: Int) -> Bool {
+  every at in 0..picks.size { not reaches(cells_in(in_use, picks[..at]), percent, total) }
+}
+
 // Works out the figures that the shortlist command prints. Nothing adds any volume once all of it
 // is covered, so a target of 100% is the same as none.
 pub fn summarize(batches: [Batch], in_use: [Trial], count: Int, percent: Percent) -> Summary {
   require count >= 0
-  spec winners = result.picks.map(pick => pick.trial)
-  claim result.picks == choose(pooled(batches), in_use, result.already, count, Target {
-    percent,
-    total: result.total,
-  })
-
+  spec trials = trials_in(batches)
   claim result.already.value() == cells_of(in_use)
   claim result.covered.value() == cells_in(in_use, result.picks)
-  claim result.total.value() == cells_of(in_use + trials_in(batches))
-  claim result.replaced.map(each => each.trial) == in_use.filter(trial => is_beaten(trial, winners))
-  claim every each in result.replaced { has_first_winner(each, winners) }
+  claim result.total.value() == cells_of(in_use + trials)
+
+  claim is_greedy(result.picks, front_of(trials), in_use)
+  claim every at, pick in result.picks { is_best(pick, cover(in_use, result.picks[..at]), trials) }
+
+  // Nobody is told to build a beaten design, or one that's no better than what they already have.
+  claim every pick in result.picks {
+    trials.has(pick.trial)
+      and not is_beaten(pick.trial, trials)
+      and not is_matched(pick.trial, in_use)
+  }
 
   // The picks never claim more than the files have.
   claim result.covered.value() <= result.total.value()
@@ -87,31 +104,20 @@ pub fn summarize(batches: [Batch], in_use: [Trial], count: Int, percent: Percent
 
   // Picking stops at the count or the target, whichever comes first.
   claim result.is_reached == reaches(result.covered.value(), percent, result.total.value())
-  claim result.picks.size == count or result.is_reached
-  claim every at in 0..result.picks.size {
-    not reaches(cells_in(in_use, result.picks[..at]), percent, result.total.value())
-  }
+  claim result.picks.size <= count and (result.picks.size == count or result.is_reached)
+  claim are_needed(result.picks, in_use, percent, result.total.value())
 
-  trials = pooled(batches)
-  already = front.total_volume(in_use)
-  target = Target { percent, total: front.total_volume(in_use + trials) }
-  picks = choose(trials, in_use, already, count, target)
+  spec winners = result.picks.map(pick => pick.trial)
+  claim result.replaced.map(each => each.trial) == in_use.filter(trial => is_beaten(trial, winners))
+  claim every each in result.replaced { has_first_winner(each, winners) }
+
+  // A beaten result covers nothing of its own, and would only slow each measurement.
+  kept = unbeaten_in(batches)
+  base = front.unbeaten(in_use)
+  already = volume.union(boxes_of(base))
+  target = Target { percent, total: volume.union(boxes_of(base + kept)) }
+  picks = choose(kept, base, already, count, target)
   covered = covered_by(picks, already)
-  spec all = (in_use + trials).map(trial => trial.box)
-  proof cells.grows(cover(in_use, picks), all, max_axes)
-  prove every at in 0..picks.size {
-    cells_in(in_use, picks[..at + 1]) <= cells_in(in_use, picks)
-  } by {
-    cells.grows(cover(in_use, picks[..at + 1]), cover(in_use, picks), max_axes)
-  }
-
-  prove if is_exhausted(trials, cover(in_use, picks)) {
-    cells_of(in_use + trials) <= cells_in(in_use, picks)
-  } by {
-    cells.nothing_to_gain(trials.map(trial => trial.box), cover(in_use, picks), max_axes)
-    cells.grows(all, cover(in_use, picks) + trials.map(trial => trial.box), max_axes)
-  }
-
   Summary {
     replaced: front.beaten_by(picks.map(pick => pick.trial), in_use),
     is_reached: target.is_reached_by(covered),
@@ -120,6 +126,13 @@ pub fn summarize(batches: [Batch], in_use: [Trial], count: Int, percent: Percent
     already,
     picks,
   }
+}
+
+// Pooling copies every result, which a single batch can do without.
+fn unbeaten_in(batches: [Batch]) -> List<Trial> {
+  claim result == front_of(trials_in(batches))
+
+  if batches is [only] { front.unbeaten(only.trials) } else { front.unbeaten(pooled(batches)) }
 }
 
 // Finds the batch that a pick came from. If several have that very result, the first won the tie.
@@ -159,10 +172,6 @@ pub proof fn no_row_beats_a_pick(
   }
 }
 
-spec fn are_running_totals(in_use: [Trial], picks: [Pick]) -> Bool {
-  every at, pick in picks { pick.covered.value() == cells_in(in_use, picks[..at + 1]) }
-}
-
 fn covered_by(picks: [Pick], already: Integer) -> Integer { picks.last()?.covered else already }
 
 // Picks up to `count` results, each time the one that adds the most to the designs in use and the
@@ -177,37 +186,22 @@ fn choose(
   require count >= 0
   proved require already.value() == cells_of(in_use)
   claim result.size <= count
-  claim every pick in result { trials.has(pick.trial) and not is_beaten(pick.trial, trials) }
-
-  // Nobody is told to build what they already have, or something worse.
-  claim every pick in result { not is_matched(pick.trial, in_use) }
-  claim every at, pick in result { is_best(pick, cover(in_use, result[..at]), trials) }
-  claim every at, pick in result {
-    wins_ties(pick.trial, cover(in_use, result[..at]), front_of(trials))
-  }
-
-  claim are_running_totals(in_use, result)
-  claim every at in 0..result.size {
-    not reaches(cells_in(in_use, result[..at]), target.percent, target.total.value())
-  }
-
+  claim is_greedy(result, trials, in_use)
+  claim are_needed(result, in_use, target.percent, target.total.value())
   claim result.size == count
     or reaches(cells_in(in_use, result), target.percent, target.total.value())
     or is_exhausted(trials, cover(in_use, result))
 
-  kept = front.unbeaten(trials)
-  var candidates = kept.map(trial => Candidate { trial, bound: trial.box.volume() })
-  var picks = List<Pick>()
+  var candidates = trials.map(trial => Candidate { trial, bound: trial.box.volume() })
+  var picks = List<Pick>(), chosen = boxes_of(in_use)
   while picks.size < count and not target.is_reached_by(covered_by(picks, already)) {
-    invariant entrants(candidates) == kept
-    invariant are_bounded(candidates, cover(in_use, picks))
-    invariant are_running_totals(in_use, picks)
+    invariant entrants(candidates) == trials
+    invariant chosen == cover(in_use, picks) and are_bounded(candidates, chosen)
+    invariant is_greedy(picks, trials, in_use)
 
-    chosen = boxes_of(in_use) + picks.map(each => each.trial.box)
-    proof front_gains_most(trials, kept, chosen)
     pick = next_pick(edit candidates, chosen, covered_by(picks, already)) else break
     proof bounds_last(candidates, chosen, pick.trial.box)
-    prove cover(in_use, picks + [pick]) == chosen + [pick.trial.box]
+    chosen.push(pick.trial.box)
     picks.push(pick)
   }
 

@@ -52,6 +52,9 @@ def check_lattice():
     assert lines[1] == ["volume:", total, "of", total]
     assert len(designs(lines)) == 969
 
+    # Each point covers a cell alone, so all of them are needed.
+    assert designs(run(17 * step, "shortlist", "lattice", "--until", "100")) == designs(lines)
+
 
 def sphere(count):
     """Returns points on a sphere, where no scores tie."""
@@ -84,6 +87,11 @@ def check_sphere():
     assert (lines[3][2], lines[3][4]) == (str(right), str(both - left))
     assert len(designs(lines)) == 400
 
+    lines = run(worst, "shortlist", "left", "--have", "right", "--until", "100")
+    assert lines[1] == ["volume:", str(both), "of", str(both)]
+    assert lines[2][-1] == str(right)
+    assert sum(int(line[5]) for line in designs(lines)) == both - right
+
 
 def timed(*arguments):
     """Returns the lines and the seconds of CPU time, which other load and more cores hardly change."""
@@ -108,8 +116,40 @@ def check_split(points, count):
     assert parts_seconds < 10 * whole_seconds + 0.5, (count, parts_seconds, whole_seconds)
 
 
+def check_split_shortlist(points, size):
+    """Files of `size` points each give the same picks as one file, and about as quickly."""
+    save("whole", points)
+    files = [f"part{at}" for at in range(0, len(points), size)]
+    for at, name in enumerate(files):
+        save(name, points[at * size : (at + 1) * size])
+
+    whole, whole_seconds = timed("shortlist", "whole", "--until", "100")
+    parts, parts_seconds = timed("shortlist", *files, "--until", "100")
+    assert parts[:3] == whole[:3]
+    assert [line[2:] for line in designs(parts)] == [line[1:] for line in designs(whole)]
+    assert parts_seconds < 3 * whole_seconds + 0.5, (size, parts_seconds, whole_seconds)
+
+
+def check_beaten_in_use():
+    """Designs in use that another of them beats cost little more than reading them does."""
+    points = sphere(1020)
+    best = points[1000:]
+    save("new", points[:1000])
+    save("best", best)
+    save("live", best + [[x + random.randrange(10**15) for x in point] for point in best * 1000])
+
+    _, reading_seconds = timed("volume", "live")
+    few, few_seconds = timed("shortlist", "new", "--have", "best")
+    many, many_seconds = timed("shortlist", "new", "--have", "live")
+    assert many[1] == few[1] and many[3:9] == few[3:9]
+    assert many_seconds < 3 * (reading_seconds + few_seconds) + 0.5, many_seconds
+
+
 check_lattice()
 check_sphere()
+check_beaten_in_use()
+for size in 1, 4, 500:
+    check_split_shortlist(sphere(1000), size)
 for points in sphere(900), two_walls(300):
     for count in 2, 30, len(points) // 3, len(points):
         check_split(points, count)
