@@ -74,9 +74,8 @@ pub fn shortlist(
 
   picking.Summary { picks, replaced, already, covered, total, is_reached } =
     picking.summarize(batches, in_use?.trials else [], count, until else 100)
-  row_count = batches.sum(batch => batch.size())
   var summary = """
-    shortlist: {picks.size} of {row_count.with_noun("result", "results")}
+    shortlist: {picks.size} of {row_count(batches).with_noun("result", "results")}
     volume: {grouped(covered)} of {grouped(total)}
 
     """
@@ -95,6 +94,17 @@ pub fn shortlist(
     pick_table(picks, total, names, batches, measures),
     replaced_table(replaced, picks, names, batches, measures),
   ])
+}
+
+fn row_count(batches: [Batch]) -> Int {
+  claim result == batches.sum(batch => batch.trials.size + batch.rejects.size)
+
+  var count = 0
+  for batch in batches {
+    count = count.checked_add(batch.size()) else panic("all of these rows fit in memory")
+  }
+
+  count
 }
 
 fn pick_table(

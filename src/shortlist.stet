@@ -5,7 +5,9 @@ import big { Integer }
 import ./batches { Batch, Trial, boxes_of, is_batch_of, is_scored, pooled, trials_in }
 import ./boxes { Box, max_axes }
 import ./cells
-import ./front { Beaten, cells_of, front_of, has_first_winner, is_beaten, is_matched }
+import ./front {
+  Beaten, cells_of, front_of, has_first_winner, is_beaten, is_matched, matching_covers_as_much,
+}
 import ./measures { Measures, scores_beat }
 import ./volume
 
@@ -118,6 +120,11 @@ pub fn summarize(batches: [Batch], in_use: [Trial], count: Int, percent: Percent
   target = Target { percent, total: volume.union(boxes_of(base + kept)) }
   picks = choose(kept, base, already, count, target)
   covered = covered_by(picks, already)
+  proof only_the_best_in_use_matter(picks, kept, base, in_use)
+  proof best_of_the_front_is_best(picks, kept, trials_in(batches), in_use)
+  proof picks_are_new(picks, kept, in_use)
+  proof fronts_cover_as_much(base, in_use, kept, trials_in(batches))
+  proof picks_cover_no_more(picks, kept, base)
   Summary {
     replaced: front.beaten_by(picks.map(pick => pick.trial), in_use),
     is_reached: target.is_reached_by(covered),
@@ -131,6 +138,7 @@ pub fn summarize(batches: [Batch], in_use: [Trial], count: Int, percent: Percent
 // Pooling copies every result, which a single batch can do without.
 fn unbeaten_in(batches: [Batch]) -> List<Trial> {
   claim result == front_of(trials_in(batches))
+  claim is_front(result, trials_in(batches))
 
   if batches is [only] { front.unbeaten(only.trials) } else { front.unbeaten(pooled(batches)) }
 }

@@ -32,6 +32,98 @@ proof fn front_gains_most(trials: [Trial], kept: [Trial], chosen: [Box]) {
   }
 }
 
+spec fn is_front(kept: [Trial], trials: [Trial]) -> Bool {
+  (every trial in kept { trials.has(trial) and not is_beaten(trial, trials) })
+    and every trial in trials { is_matched(trial, kept) }
+}
+
+proof fn same_start(base: [Trial], in_use: [Trial], picks: [Pick]) {
+  require is_front(base, in_use)
+  claim cells_in(base, picks) == cells_in(in_use, picks)
+  claim every trial: Trial {
+    gain(trial, cover(base, picks)) == gain(trial, cover(in_use, picks))
+  }
+
+  cells.same_cover(cover(base, picks), cover(in_use, picks), max_axes)
+  prove every trial: Trial {
+    gain(trial, cover(base, picks)) == gain(trial, cover(in_use, picks))
+  } by {
+    cells.same_cover(cover(base, picks) + [trial.box], cover(in_use, picks) + [trial.box], max_axes)
+  }
+}
+
+proof fn only_the_best_in_use_matter(picks: [Pick], kept: [Trial], base: [Trial], in_use: [Trial]) {
+  require is_front(base, in_use), is_greedy(picks, kept, base)
+  claim is_greedy(picks, kept, in_use)
+  claim every at in 0..=picks.size { cells_in(base, picks[..at]) == cells_in(in_use, picks[..at]) }
+  claim cells_in(base, picks) == cells_in(in_use, picks)
+
+  same_start(base, in_use, picks)
+  prove every at in 0..=picks.size {
+    cells_in(base, picks[..at]) == cells_in(in_use, picks[..at])
+  } by {
+    same_start(base, in_use, picks[..at])
+  }
+
+  prove every at, pick in picks {
+    is_best(pick, cover(in_use, picks[..at]), kept)
+      and wins_ties(pick.trial, cover(in_use, picks[..at]), kept)
+  } by {
+    same_start(base, in_use, picks[..at])
+  }
+}
+
+proof fn best_of_the_front_is_best(picks: [Pick], kept: [Trial], trials: [Trial], in_use: [Trial]) {
+  require is_front(kept, trials), is_greedy(picks, kept, in_use)
+  claim every at, pick in picks { is_best(pick, cover(in_use, picks[..at]), trials) } by {
+    front_gains_most(trials, kept, cover(in_use, picks[..at]))
+  }
+}
+
+// A result that a design in use matches would add nothing.
+proof fn picks_are_new(picks: [Pick], kept: [Trial], in_use: [Trial]) {
+  require is_greedy(picks, kept, in_use)
+  claim every pick in picks { kept.has(pick.trial) }
+  claim every at, pick in picks { not is_matched(pick.trial, in_use) } by {
+    spec chosen = cover(in_use, picks[..at])
+    if is_matched(pick.trial, in_use) { cells.grows(chosen + [pick.trial.box], chosen, max_axes) }
+  }
+}
+
+proof fn fronts_cover_as_much(base: [Trial], in_use: [Trial], kept: [Trial], trials: [Trial]) {
+  require is_front(base, in_use), is_front(kept, trials)
+  claim cells_of(base) == cells_of(in_use)
+  claim cells_of(base + kept) == cells_of(in_use + trials)
+
+  matching_covers_as_much(base, in_use)
+  matching_covers_as_much(in_use, base)
+  matching_covers_as_much(base + kept, in_use + trials)
+  matching_covers_as_much(in_use + trials, base + kept)
+}
+
+// They cover just as much once nothing is left to gain.
+proof fn picks_cover_no_more(picks: [Pick], trials: [Trial], in_use: [Trial]) {
+  require every pick in picks { trials.has(pick.trial) }
+  claim cells_in(in_use, picks) <= cells_of(in_use + trials)
+  claim every at in 0..picks.size { cells_in(in_use, picks[..at + 1]) <= cells_in(in_use, picks) }
+  claim if is_exhausted(trials, cover(in_use, picks)) {
+    cells_in(in_use, picks) == cells_of(in_use + trials)
+  }
+
+  spec all = (in_use + trials).map(trial => trial.box)
+  cells.grows(cover(in_use, picks), all, max_axes)
+  prove every at in 0..picks.size {
+    cells_in(in_use, picks[..at + 1]) <= cells_in(in_use, picks)
+  } by {
+    cells.grows(cover(in_use, picks[..at + 1]), cover(in_use, picks), max_axes)
+  }
+
+  if is_exhausted(trials, cover(in_use, picks)) {
+    cells.nothing_to_gain(trials.map(trial => trial.box), cover(in_use, picks), max_axes)
+    cells.grows(all, cover(in_use, picks) + trials.map(trial => trial.box), max_axes)
+  }
+}
+
 // A row that beats an acceptable one is acceptable too, and so has a box.
 proof fn beaten_by_a_row(
   measures: Measures,
