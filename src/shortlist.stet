@@ -1,5 +1,5 @@
 // Chooses a few results that stand for all those of one or more batches.
-part proofs/shortlist
+part proofs/shortlist, proofs/two_runs
 
 import big { Integer }
 import ./batches { Batch, Trial, boxes_of, is_batch_of, is_scored, pooled, trials_in }
@@ -8,7 +8,7 @@ import ./cells
 import ./front {
   Beaten, cells_of, front_of, has_first_winner, is_beaten, is_matched, matching_covers_as_much,
 }
-import ./measures { Measures, scores_beat }
+import ./measures { Measures, is_acceptable, scores_beat }
 import ./volume
 
 // `covered` is the volume of this pick together with those before it and the designs in use.
@@ -177,6 +177,80 @@ pub proof fn no_row_beats_a_pick(
     }
   } by {
     beaten_by_a_row(measures, rows, batch, trial, row)
+  }
+}
+
+// The batch of `whole` has the rows of `parts`, in order. Names may differ, since they're per file.
+pub proof fn splitting_changes_nothing(
+  measures: Measures,
+  rows: [List<List<Int>>],
+  whole: Batch,
+  parts: [Batch],
+  before: [Batch],
+  after: [Batch],
+  in_use: [Trial],
+  count: Int,
+  percent: Percent,
+) {
+  require rows.size == parts.size, count >= 0
+  require before.size + max(parts.size, 1) + after.size <= Size.max_items()  // as any list is
+  require every at, part in parts { is_batch_of(part, rows[at], measures) }
+  require is_batch_of(whole, rows.flat_map(each => each), measures)
+  claim if summarize(before + [whole] + after, in_use, count, percent) returns one
+      and summarize(before + parts + after, in_use, count, percent) returns split {
+    one.picks.size == split.picks.size
+      and start_alike(one.picks, split.picks)
+      and one.already.value() == split.already.value()
+      and one.covered.value() == split.covered.value()
+      and one.total.value() == split.total.value()
+  }
+
+  spec a = trials_in(before + [whole] + after)
+  spec b = trials_in(before + parts + after)
+  parts_are_alike(measures, rows, whole, parts, before, after)
+  fronts_are_alike(a, b, a.size)
+  prove are_alike(front_of(a), front_of(b))
+  prove (in_use + a).map(trial => trial.box) == (in_use + b).map(trial => trial.box)
+  if summarize(before + [whole] + after, in_use, count, percent) returns one
+      and summarize(before + parts + after, in_use, count, percent) returns split {
+    same_choices(
+      one.picks,
+      split.picks,
+      front_of(a),
+      front_of(b),
+      in_use,
+      min(one.picks.size, split.picks.size),
+    )
+  }
+}
+
+// With a target, the list is the start of the one without it, and the total is the same.
+pub proof fn a_target_only_ends_the_list(
+  batches: [Batch],
+  in_use: [Trial],
+  count: Int,
+  percent: Percent,
+) {
+  require count >= 0
+  claim if summarize(batches, in_use, count, percent) returns short
+      and summarize(batches, in_use, count, 100) returns full {
+    short.picks.size <= full.picks.size
+      and start_alike(short.picks, full.picks)
+      and (every at, pick in short.picks { pick.trial == full.picks[at].trial })
+      and short.total.value() == full.total.value()
+  }
+
+  if summarize(batches, in_use, count, percent) returns short
+      and summarize(batches, in_use, count, 100) returns full {
+    spec kept = front_of(trials_in(batches))
+    same_choices(
+      short.picks,
+      full.picks,
+      kept,
+      kept,
+      in_use,
+      min(short.picks.size, full.picks.size),
+    )
   }
 }
 
