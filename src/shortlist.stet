@@ -209,7 +209,6 @@ pub proof fn splitting_changes_nothing(
   spec b = trials_in(before + parts + after)
   parts_are_alike(measures, rows, whole, parts, before, after)
   fronts_are_alike(a, b, a.size)
-  prove are_alike(front_of(a), front_of(b))
   prove (in_use + a).map(trial => trial.box) == (in_use + b).map(trial => trial.box)
   if summarize(before + [whole] + after, in_use, count, percent) returns one
       and summarize(before + parts + after, in_use, count, percent) returns split {

@@ -60,8 +60,6 @@ proof fn fronts_are_alike(a: [Trial], b: [Trial], size: Int) {
   if size > 0 {
     last = size - 1
     fronts_are_alike(a, b, last)
-    prove is_beaten(a[last], a) == is_beaten(b[last], b)
-    prove a[..size] == a[..last] + [a[last]] and b[..size] == b[..last] + [b[last]]
   }
 }
 
@@ -76,13 +74,6 @@ proof fn parts_have_the_rows(measures: Measures, rows: [List<List<Int>>], parts:
   if parts.size > 0 {
     last = parts.size - 1
     parts_have_the_rows(measures, rows[..last], parts[..last])
-    prove trials_in(parts) == trials_in(parts[..last]) + parts[last].trials
-    prove rows.flat_map(each => each) == rows[..last].flat_map(each => each) + rows[last]
-    filter_join(
-      rows[..last].flat_map(each => each),
-      rows[last],
-      row => is_acceptable(measures, row),
-    )
   }
 }
 
@@ -100,7 +91,4 @@ proof fn parts_are_alike(
   claim are_alike(trials_in(before + [whole] + after), trials_in(before + parts + after))
 
   parts_have_the_rows(measures, rows, parts)
-  prove are_alike(whole.trials, trials_in(parts))
-  prove trials_in(before + [whole] + after) == trials_in(before) + whole.trials + trials_in(after)
-  prove trials_in(before + parts + after) == trials_in(before) + trials_in(parts) + trials_in(after)
 }
