@@ -19,8 +19,8 @@
 
 ## Other rules
 - A result is beaten if another is no worse on any measure, and better on at least one.
-- `unique` is measured among the kept results only. So deleting a row can cost less than its `unique`
-  volume, if a result that it had beaten takes its place.
+- `unique` is measured among the kept results only. So deleting a row can cost less than its
+  `unique` volume, if a result that it had beaten takes its place.
 - A kept result on the worst point's edge that no other batch matches or beats is listed as its
   batch's own, and adds 0.
 - A result that's worse than the worst acceptable point on any measure is left out of every volume,
@@ -30,9 +30,10 @@
   is shortlisted.
 - A batch is shown under its whole name, as typed, except that a table shows a control character or
   a byte that isn't UTF-8 as a replacement mark.
-- Tables follow the order of the file, apart from the shortlist, where a tie goes to the earlier file,
-  and then the earlier row. A table with no rows is left out.
-- The `by` column names the first kept result that beats that row, or under `replaced` the first pick.
+- Tables follow the order of the file, apart from the shortlist, where a tie goes to the earlier
+  file, and then the earlier row. A table with no rows is left out.
+- The `by` column names the first kept result that beats that row, or under `replaced` the first
+  pick.
 - The shortlist has `batch` columns only if two or more batches remain, once repeats and the file of
   `--have` are left out. An empty batch counts, and a result keeps the name that it has in its file.
 - The `in use:` line counts every row of `--have`, beaten or not, and is there even if it has none.

@@ -59,11 +59,11 @@ in `compare`.
     lean      examples/spring.csv     70     100    10  168,000  584,000  93.4%
     streamed  examples/autumn.csv     85      40    15   22,500  606,500  97.0%
 
-`--have FILE` gives the designs that are already in use. They're never picks, but what they cover
-is covered from the start, so it's left out of `adds` and included in the other volumes. The
-`replaced` table lists those that a pick beats, with the first such pick. If the same name is among
-the files, as in `shortlist *.csv --have live.csv`, it isn't a batch. At least one batch must remain,
-`--have` can be given only once, and so can `-`.
+`--have FILE` gives the designs that are already in use. They're never picks, but what they cover is
+covered from the start, so it's left out of `adds` and included in the other volumes. The `replaced`
+table lists those that a pick beats, with the first such pick. If the same name is among the files,
+as in `shortlist *.csv --have live.csv`, it isn't a batch. At least one batch must remain, `--have`
+can be given only once, and so can `-`.
 
     $ tradeoffs shortlist examples/autumn.csv --have examples/live.csv \
         --worst delay=100,memory=500,cost=40 -n 2
@@ -78,9 +78,10 @@ the files, as in `shortlist *.csv --have live.csv`, it isn't a batch. At least o
     replaced  delay  memory  cost  by
     balanced     40     200    20  tuned
 
-`--until N` stops as soon as at least N% of the total is covered, where N is a whole number from 1 to
-100. It goes by the exact volumes, and not the rounded share. The limit of five doesn't apply, but
-`-n` does if it's given, and may end the list with the target `not reached`. The exit code is still 0.
+`--until N` takes a whole percentage from 1 to 100, and stops as soon as at least that much of the
+total is covered. It goes by the exact volumes, and not the rounded share. The limit of five doesn't
+apply, but `-n` does if it's given, and may end the list with the target `not reached`. The exit
+code is still 0.
 
     $ tradeoffs shortlist examples/spring.csv --worst delay=100,memory=500,cost=40 --until 98
     shortlist: 3 of 6 results
@@ -117,57 +118,69 @@ A file that's named more than once is one batch, in the place where it was first
 such as `./autumn.csv` is another batch, and so a rival.
 
 The exit code is 1 for a batch that can't be read, 2 for a bad command line and 3 for a report that
-can't be written (101 if it's the help). It's 141 if the reader of a pipe goes away, as with `| head`.
+can't be written (101 if it's the help). It's 141 if the reader of a pipe goes away, as with
+`| head`.
 
 A thousand unbeaten results on four measures usually take under a second, however many files they
-come in. The slowest batches of that size that we could devise took about ten seconds on four cores.
+come in. The slowest batches of that size that we could devise took about ten seconds on four cores,
+or twenty with as many designs in use.
 
 ## What's proved, and what's tested
 These are proved for every batch. "Volume" means the number of unit cells that lie in at least one
 box, as src/cells.stet defines it.
 - A file's text is accepted exactly when it's well-formed CSV, no heading repeats unless it's blank,
-  each measure has a column, and each row has the header's length and a 64-bit score for each measure.
+  each measure has a column, and each row has the header's length and a 64-bit score for each
+  measure.
 - If a file is accepted, each row after its header is counted exactly once, as acceptable or not.
   Each of its scores is the number in that measure's column.
 - A result has a box exactly when all its scores are acceptable, and otherwise the measures that it
   fails are found. The box's sides are the distances to the worst point, and boxes beat one another
   just as their scores do.
-- A batch's volume is exact, and counts overlap once. So do the `unique`, `adds`, `covered`, `alone`
-  and combined volumes. `unique` is measured among the kept results only.
+- A batch's volume is exact, and counts overlap once. So do the `unique`, `adds`, `covered`,
+  `alone`, in-use and combined volumes. `unique` is measured among the kept results only.
 - Adding a result never lowers the total, and adding a duplicate never changes it.
 - An acceptable result is discarded exactly when another beats it, and discarding loses no volume.
   Each one is either kept or beaten, in the order of the file, and a beaten one's `by` is the first
   kept result that beats it.
-- No row of the file beats a result on the shortlist. Each pick adds something, and at least as much
-  as any other result would, and a tie goes to the earliest kept row. The list is never longer than
-  was asked, and is shorter only if it covers the batch's whole volume.
+- No row of any batch, or of the designs in use, beats a result on the shortlist. Each pick adds
+  something to the designs in use and the earlier picks, and at least as much as any other result
+  would. A tie goes to the earliest unbeaten result, by file and then by row.
+- The shortlist is never longer than was asked, and is shorter only if it has reached its target, or
+  with no target the whole volume. The target is found to be reached exactly when it is, and no pick
+  is made after that. A target leaves the total as it is, and only cuts the list short.
+- Splitting a batch into several, in order, changes neither the picks' scores nor any volume.
+- The designs in use that are `replaced` are exactly the acceptable ones that a pick beats, in
+  order, and `by` is the first such pick. A pick's `batch` is the first that has that very result.
+- `shortlist` makes its report from the batch names on its command line, each whole and just once,
+  in the order in which they were first given, and without that of `--have`.
 - `compare` makes its report from two or more batch names. They're the names on its command line,
   each whole and just once, in the order in which they were first given.
 - Each batch is compared with all of the others. The tradeoffs that it offers alone are exactly its
   kept results that no other batch matches or beats, once each and in order.
-- A volume is written with all of its digits. A share is rounded to the nearest 0.1%, except that it's
-  never rounded to nothing or everything, and its part is never more than its whole.
+- A volume is written with all of its digits. A share is rounded to the nearest 0.1%, except that
+  it's never rounded to nothing or everything, and its part is never more than its whole.
 - Parsing a batch and making a report always come to an end. No index, lookup or requirement in this
   program's own code can fail.
 
 The proofs rely on the claims of the libraries, such as what the rows and cells of a CSV file are.
 They don't rule out a panic in a library or running out of memory, and don't say how long a run
-takes. The depth of the stack is checked at run time.
+takes. The depth of the stack is checked at run time, and so is that the count of rows fits 64 bits.
 
 These are only tested:
-- Reading the options, including the default of five picks, and passing the right files, measures
-  and count to each report.
-- That naming a file again leaves the whole of `compare`'s report the same.
+- Reading the options, including the default of five picks and the refusals, and passing the right
+  files, designs in use, measures, count and target to each report.
+- That naming a batch again leaves the whole report of `compare` or `shortlist` the same.
 - Reading a file as UTF-8, which message an invalid one gets, and the line that it names.
 - The names that results are given, and that no two in a batch look the same.
 - The layout of the reports in src/report.stet: that each name and proved figure goes whole in its
-  own row and column, and that each share is taken of the right total.
+  own row and column, that each share is taken of the right total, and how the summary is worded.
 - The exit codes.
 
 The tests run all three commands on generated batches, and compare all that they print, apart from
 padding, with a model that lists every cell (src/model.tests). Those have up to 12 rows and two to
-four measures, any of which may be maximized, and `compare` gets two to four of them, with awkward
-file names that may repeat. Names and line numbers are checked on generated files with empty lines
-and cells that span lines. Fixed examples check the padding, and test/large.py checks batches of
-hundreds against a formula and a second algorithm. It also checks that `compare` stays quick when
-the results come in hundreds of files.
+four measures, any of which may be maximized. `compare` gets two to four of them and `shortlist` one
+to four, with awkward file names that may repeat, and with or without designs in use and a target.
+Names and line numbers are checked on generated files with empty lines and cells that span lines.
+Fixed examples check the padding, and test/large.py checks batches of hundreds against a formula and
+a second algorithm. It also checks that `compare` and `shortlist` stay quick when the results come
+in hundreds of files.
