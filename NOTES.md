@@ -1,21 +1,31 @@
 # Notes
 
+## Open questions
+- Should `--first` be able to force a result that's beaten, or that adds no volume? SPEC.md and
+  rules 5 and 6 keep those off the shortlist, so for now it's refused, with exit code 1.
+- Should `--first` be picked when the designs in use already reach the target of `--until`? Rule 13
+  allows no pick then, and a report without it would hide that, so for now it's refused too.
+
 ## Rules that must always hold
 1. The volume is exact, however large, and space that several results cover is counted once.
 2. Adding a result never lowers the total.
 3. Adding a duplicate never changes the total.
 4. An acceptable result is discarded only if another beats it, and discarding loses no volume.
 5. No result of any file that's given, including the designs in use, beats a pick on the shortlist.
-6. Each pick adds some volume to the designs in use and the earlier picks, and at least as much as
-   any other result would have.
+6. Each pick adds some volume to the designs in use and the earlier picks. Unless `--first` named
+   it, it adds at least as much as any other result would have.
 7. A batch is credited with a tradeoff of its own only if no other batch matches or beats it.
 8. Each row of a batch is counted exactly once, as kept, beaten or unacceptable.
 9. No two results of a batch are shown under the same name.
 10. Naming a batch again never changes what `compare` or `shortlist` reports.
 11. Batches with different names are never merged.
 12. Splitting a batch into several files, in order, never changes the picks' scores or any volume.
+    Names go by the file, so any `--first` has to name the same row as before.
 13. A target only decides where the shortlist ends. It's called reached exactly when it is, and no
     pick is made after that.
+14. The result that `--first` names is the first pick, or else there's no report.
+15. `--first` never changes the total volume, or the count of results.
+16. Naming the result that would have been picked first anyway changes nothing in the report.
 
 ## Other rules
 - A result is beaten if another is no worse on any measure, and better on at least one.
@@ -40,8 +50,14 @@
   Any acceptable one can be `replaced`, even if it has no volume or another design in use beats it.
 - `--have` is matched with the files by its name as typed, so `./live.csv` stays a batch beside
   `--have live.csv`. It's read after the batches, and only the first bad file is reported.
-- A second `--have` is refused even if it names the same file. If `-n` or `--until` is given again,
-  the last one counts.
+- A second `--have` or `--first` is refused even if it has the same value. If `-n` or `--until` is
+  given again, the last one counts.
+- `--first` means the earliest file's result of that name even if that one is refused, and a later
+  file's wouldn't be. It may name any one of several results that have the same scores.
+- `--first` compares names as a table prints them, so a control character can be typed as itself or
+  as the replacement mark, and a direction mark can be left out. Spacing and accents must be exact.
+- A bad file is reported before a refusal of `--first`. A refusal names the first result that beats
+  the named one, or else the first design in use that matches or beats it.
 - A result is called `line N` if its name is blank or invisible, or the first column is a measure.
   A name gets `(line N)` after it if it looks like another row's, with or without that row's line
   number. Names look alike if they differ only in spacing, invisible characters, which control
