@@ -82,8 +82,15 @@ spec fn are_needed(picks: [Pick], in_use: [Trial], percent: Int, total: Int) -> 
 }
 
 // Works out the figures that the shortlist command prints. Nothing adds any volume once all of it
-// is covered, so a target of 100% is the same as none.
-pub fn summarize(batches: [Batch], in_use: [Trial], count: Int, percent: Percent) -> Summary {
+// is covered, so a target of 100% is the same as none. If there's a `first`, it's picked before any
+// other, whatever they would add.
+pub fn summarize(
+  batches: [Batch],
+  in_use: [Trial],
+  count: Int,
+  percent: Percent,
+  first: Trial? = none,
+) -> Summary {
   require count >= 0
   spec trials = trials_in(batches)
   claim result.already.value() == cells_of(in_use)
@@ -118,7 +125,7 @@ pub fn summarize(batches: [Batch], in_use: [Trial], count: Int, percent: Percent
   base = front.unbeaten(in_use)
   already = volume.union(boxes_of(base))
   target = Target { percent, total: volume.union(boxes_of(base + kept)) }
-  picks = choose(kept, base, already, count, target)
+  picks = choose(kept, base, already, count, target, first)
   covered = covered_by(picks, already)
   proof only_the_best_in_use_matter(picks, kept, base, in_use)
   proof best_of_the_front_is_best(picks, kept, trials_in(batches), in_use)
@@ -255,14 +262,15 @@ pub proof fn a_target_only_ends_the_list(
 
 fn covered_by(picks: [Pick], already: Integer) -> Integer { picks.last()?.covered else already }
 
-// Picks up to `count` results, each time the one that adds the most to the designs in use and the
-// picks before it, until the target is reached. `already` is the volume of the designs in use.
+// Picks up to `count` results, until the target is reached. After any `first`, each is the one that
+// adds the most to the picks before it and the designs in use, whose volume is `already`.
 fn choose(
   trials: [Trial],
   in_use: [Trial],
   already: Integer,
   count: Int,
   target: Target,
+  first: Trial?,
 ) -> List<Pick> {
   require count >= 0
   proved require already.value() == cells_of(in_use)
@@ -280,7 +288,13 @@ fn choose(
     invariant chosen == cover(in_use, picks) and are_bounded(candidates, chosen)
     invariant is_greedy(picks, trials, in_use)
 
-    pick = next_pick(edit candidates, chosen, covered_by(picks, already)) else break
+    pick = if picks.is_empty() and first is some(trial) {
+      adds = volume.added(trial.box, chosen)
+      Pick { trial, adds, covered: already.add(adds) }
+    } else {
+      next_pick(edit candidates, chosen, covered_by(picks, already)) else break
+    }
+
     proof bounds_last(candidates, chosen, pick.trial.box)
     chosen.push(pick.trial.box)
     picks.push(pick)

@@ -56,6 +56,40 @@ test "a target only decides where the list ends" (
   expect summary.is_reached == (enough is not none)
 }
 
+// The results that nothing beats, and that add to the designs in use.
+fn worth_picking(trials: [Trial], in_use: [Trial]) -> List<Trial> {
+  trials.filter(trial => {
+    not grid.is_beaten(trial, trials) and count_cells(in_use + [trial]) > count_cells(in_use)
+  })
+}
+
+test "the picks after a given first one are chosen on top of it" (
+  points: List<Point>,
+  have: List<Point>,
+  more: u8,
+) {
+  trials = trials_of(points)
+  in_use = trials_of(have.first_items(each(0, 2)))
+  for first in worth_picking(trials, in_use) {
+    summary = summarize([Batch { trials, rejects: [] }], in_use, Int(more) + 1, 100, first)
+    expect summary.picks
+      == plain_shortlist([first], 1, in_use) + plain_shortlist(trials, more, in_use + [first])
+    expect summary.total == Integer.from_int(count_cells(in_use + trials))
+  }
+}
+
+test "starting with the best result changes nothing" (
+  points: List<Point>,
+  have: List<Point>,
+  count: u8,
+  percent: Percent,
+) {
+  offered = [Batch { trials: trials_of(points), rejects: [] }]
+  in_use = trials_of(have.first_items(each(0, 2)))
+  free = summarize(offered, in_use, count, percent)
+  expect summarize(offered, in_use, count, percent, free.picks.first()?.trial) == free
+}
+
 test "ties go to the earlier row, on a front that's full of them" {
   var points = List<Point>()
   for a in 0..4 {
