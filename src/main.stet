@@ -19,7 +19,7 @@ data Options {
 
 type Command =
   | volume(file: cli.FileOrDash)  // show a batch's volume, and what each design alone adds to it
-  // pick the designs that add the most volume to any you --have, --until a target
+  // pick any --first design, then those that add the most to any you --have, --until a target
   | shortlist(Shortlist)
   | compare(files: Files)  // compare batches, and list the tradeoffs that only one offers
 
@@ -30,6 +30,7 @@ type Files = List<cli.FileOrDash>
 data Shortlist {
   files: List<cli.FileOrDash>,  // the batches to pick from, all together
   count: Count?,  // how many designs to pick, at most: 5 by default, or any number with --until
+  first: Text?,  // the result to pick first, by its name in the tables, even if another adds more
   have: cli.FileOrDash?,  // the designs in use, which the picks add to or replace
   until: Percent?,  // stop once N% of the total volume is covered
 }
@@ -46,7 +47,7 @@ Options is cli.Cli {
 }
 
 Shortlist is cli.Cli {
-  files as "FILES", count as "-n --count", have as "--have FILE"
+  files as "FILES", count as "-n --count", first as "--first NAME", have as "--have FILE"
 }
 
 type BadInput { message: LogLine }
@@ -96,11 +97,11 @@ fn batch_files(files: [cli.FileOrDash], have: cli.FileOrDash?) -> List<cli.FileO
   without_repeats(files).filter(file => have?.text() != file.text())
 }
 
-// std/cli would keep the last --have, and so lose the designs of the first. It can only refuse
-// repeats of every option at once, and its help says of any List that it can be repeated.
-fn repeats_have(args: [Text]) -> Bool {
+// std/cli would keep the last --have or --first, and so lose the earlier one's designs. It can only
+// refuse repeats of every option at once, and its help says of any List that it can be repeated.
+fn repeats(option: Str, args: [Text]) -> Bool {
   options = args[..args.find("--") else args.size]
-  options.count(arg => arg == "--have" or arg.starts_with("--have=")) > 1
+  options.count(arg => arg.cut('=').0 == option) > 1
 }
 
 fn run(command: Command, measures: Measures) -> Text {
@@ -108,7 +109,7 @@ fn run(command: Command, measures: Measures) -> Text {
     command is :compare(files) and names == names_among(files, files.size)
   }
 
-  claim before report.shortlist(names, _, _, _, _, _) {
+  claim before report.shortlist(names, _, _, _, _, _, _) {
     command is :shortlist(wanted)
       and names
         == names_among(wanted.files, wanted.files.size).filter(name => wanted.have?.text() != name)
@@ -122,7 +123,12 @@ fn run(command: Command, measures: Measures) -> Text {
       offered = files.map(file => read_batch(file, measures))
       in_use = wanted.have.map(file => read_batch(file, measures))
       count = wanted.count else if wanted.until is none { default_count } else { system.no_limit }
-      report.shortlist(names, offered, in_use, measures, count, wanted.until)
+      report.shortlist(
+        names, offered, in_use, measures, count, wanted.until, wanted.first,
+      ) catch e {
+        name = system.unquoted_line(wanted.first else never)
+        fail BadInput { message: "can't put {name} first: {e}" }
+      }
     }
     :compare(typed) => {
       files = without_repeats(typed)
@@ -134,8 +140,10 @@ fn run(command: Command, measures: Measures) -> Text {
 
 fn main() -> u8 {
   options = cli.read<Options>("tradeoffs") catch e { return cli.report(e) }
-  if repeats_have(Env.args().map(arg => copy arg.text())) {
-    return cli.report(cli.invalid("tradeoffs", "--have can be given only once"))
+  args = Env.args().map(arg => copy arg.text())
+  if ["--have", "--first"].first_where(option => repeats(option, args)) is some(option) {
+    message: LogLine = "{system.unquoted_line(option)} can be given only once"
+    return cli.report(cli.invalid("tradeoffs", message))
   }
 
   chosen = measures.parse(options.worst, options.maximize) catch e {

@@ -1,10 +1,11 @@
 // What each command prints.
 import big { Integer }
 import unicode
-import ./batches { Batch, Reject, trials_in }
+import ./batches { Batch, Reject, Trial, trials_in }
 import ./comparison { Offer }
 import ./front { Beaten, Kept }
 import ./measures { Measures, failed_by }
+import ./named { Refusal }
 import ./shortlist as picking { Percent, Pick }
 
 pub fn volume(batch: Batch, measures: Measures) -> Text {
@@ -68,12 +69,18 @@ pub fn shortlist(
   measures: Measures,
   count: Int,
   until: Percent?,
+  first_name: Text?,
 ) -> Text {
-  require names.size == batches.size, count >= 0
+  require names.size == batches.size, count >= 1
   claim terminates
 
+  built: [Trial] = in_use?.trials else []
+  first = first_name.map(name => named.find(name, names, batches, measures))
+  if first is some(trial) { named.check_worth_picking(trial, names, batches, built) }
   picking.Summary { picks, replaced, already, covered, total, is_reached } =
-    picking.summarize(batches, in_use?.trials else [], count, until else 100)
+    picking.summarize(batches, built, count, until else 100, first)
+  if first is not none and picks.is_empty() { fail Refusal.target_reached }
+
   var summary = """
     shortlist: {picks.size} of {row_count(batches).with_noun("result", "results")}
     volume: {grouped(covered)} of {grouped(total)}
