@@ -1,6 +1,6 @@
 // These tests run the real main on a simulated machine.
 import server/scenarios { CommandResult, run_command, start_command, write_file }
-import ./model { Study }
+import ./model { Sheet, Study }
 
 // From a worst point of 10 and 10, the first three are boxes of 8 by 2, 5 by 5 and 2 by 9.
 const first = """
@@ -791,6 +791,46 @@ test "shortlist prints what the model does with a target" (seed: u32, until: Per
 
   command = "shortlist --until {until} -n 2 --have -"
   expect_report(study, command, study.shortlist_report(2, have, until), input: study.csv(have))
+}
+
+test "shortlist does what the model does, whichever row is named first" (seed: u32, target: Percent)
+    with scenarios {
+  var study = model.study(seed, each(2..=4), sheet_count: each(2, 3))
+  live = study.sheets.remove(0)
+  (options, count, have, until): (Text, Int, Sheet?, Int?) =
+    each(("", 5, none, none), ("-n 3 --have live --until {target}", 3, live, target))
+
+  with_tool(() => {
+    write_file("live", study.csv(live))
+    for sheet in study.sheets { write_file(sheet.name, study.csv(sheet)) }
+    files = study.sheets.map(sheet => "'{sheet.name}'").join(" ")
+    for name in live.names().first_items(1) + study.sheets.flat_map(sheet => sheet.names()) {
+      run = run_command("shortlist {files} {study.options()} {options} --first {name}")
+      if study.refusal(name, have, until) is some(reason) {
+        expect run.exit_code == 1 and run.stdout == ""
+        expect run.stderr.contains(" {name} first: ") and run.stderr.contains(reason)
+      } else {
+        expect CommandResult { ..run, stdout: model.unpadded(run.stdout) }
+          == CommandResult { stdout: study.shortlist_report(count, have, until, name) }
+      }
+    }
+  })
+}
+
+test "naming the first pick changes nothing in the report" (seed: u32, target: Percent)
+    with scenarios {
+  var study = model.study(seed, each(2..=4), sheet_count: 3)
+  live = study.sheets.remove(0)
+  options = each("", "--have live --until {target}")
+  with_tool(() => {
+    write_file("live", study.csv(live))
+    for sheet in study.sheets { write_file(sheet.name, study.csv(sheet)) }
+    files = study.sheets.map(sheet => "'{sheet.name}'").join(" ")
+    command = "shortlist {files} {study.options()} {options}"
+    free = run_command(command)
+    (_, some(picks)) = free.stdout.cut_text("share\n") else return
+    expect run_command("{command} --first {picks.cut(' ').0}") == free
+  })
 }
 
 test "compare prints what the model does" (seed: u32) with scenarios {

@@ -85,6 +85,8 @@ fn draw_steps(edit rng: random.Rng, count: Int) -> List<Int> {
   steps
 }
 
+pub fn Sheet.names(self) -> List<Text> { @designs.map(design => design.name) }
+
 pub fn Study.options(self) -> Text {
   worst = @scales.map(scale => "{scale.name}={scale.worst}").join(",")
   maximize = @scales.filter(scale => scale.is_maximized).map(scale => " --maximize {scale.name}")
@@ -195,7 +197,31 @@ fn is_at_least(part: Int, percent: Int, whole: Int) -> Bool {
   whole == 0 or 100 * part / whole >= percent
 }
 
-pub fn Study.shortlist_report(self, count: Int, have: Sheet? = none, until: Int? = none) -> Text {
+// Returns a part of the message that refuses this name for --first, or none if it's accepted.
+pub fn Study.refusal(self, name: Str, have: Sheet?, until: Int?) -> Text? {
+  designs = @sheets.flat_map(sheet => sheet.designs)
+  owned: List<Design> = have?.designs else []
+  named = designs.first_where(design => design.name == name) else return "no batch has"
+  if not named.is_acceptable() { return "is unacceptable" }
+  if designs.any(design => design.beats(named)) { return "it's beaten" }
+  if @volume(owned + [named]) == @volume(owned) {
+    return if owned.any(design => design.matches(named)) { "adds nothing" } else { "no volume" }
+  }
+
+  if until is some(target) and is_at_least(@volume(owned), target, @volume(owned + designs)) {
+    return "already reach the target"
+  }
+
+  none
+}
+
+pub fn Study.shortlist_report(
+  self,
+  count: Int,
+  have: Sheet? = none,
+  until: Int? = none,
+  first: Text? = none,
+) -> Text {
   designs = @sheets.flat_map(sheet => sheet.designs)
   owned: List<Design> = have?.designs else []
   in_use = owned.filter(design => design.is_acceptable())
@@ -207,6 +233,10 @@ pub fn Study.shortlist_report(self, count: Int, have: Sheet? = none, until: Int?
     var best = designs[0]
     for design in designs {
       if @volume(built + [design]) > @volume(built + [best]) { best = design }
+    }
+
+    if picks.is_empty() and designs.first_where(design => design.name == first) is some(named) {
+      best = named
     }
 
     covered = @volume(built + [best])

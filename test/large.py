@@ -55,6 +55,12 @@ def check_lattice():
     # Each point covers a cell alone, so all of them are needed.
     assert designs(run(17 * step, "shortlist", "lattice", "--until", "100")) == designs(lines)
 
+    # They're all still needed if the list starts with the last row, which is a thin box.
+    named = run(17 * step, "shortlist", "lattice", "-n", "1000", "--first", "design968")
+    assert named[:3] == lines[:3] and len(designs(named)) == 969
+    assert (named[3][0], named[3][5]) == ("design968", str(17**3 * step**4))
+    assert sum(int(line[5]) for line in designs(named)) == int(total)
+
 
 def sphere(count):
     """Returns points on a sphere, where no scores tie."""
