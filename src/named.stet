@@ -1,8 +1,11 @@
 // Finds the result that --first names, and checks that it may be on the shortlist.
 import system
 import unicode
-import ./batches { Batch, Trial }
+import ./batches { Batch, Trial, trials_in }
+import ./boxes { max_axes }
+import ./cells
 import ./measures { Measures, failed_by }
+import ./shortlist { is_worth_picking }
 
 // Why the named result can't be the first pick.
 pub type Refusal =
@@ -31,9 +34,39 @@ pub Refusal is Shown {
 // one may not be the name in the file.
 fn as_shown(name: Text) -> Text { unicode.format_table([[name]], []) }
 
+spec fn accepts(batch: Batch, name: Text) -> Bool {
+  any trial in batch.trials { as_shown(trial.name) == as_shown(name) }
+}
+
+spec fn has_name(batch: Batch, name: Text) -> Bool {
+  accepts(batch, name) or any reject in batch.rejects { as_shown(reject.name) == as_shown(name) }
+}
+
+spec fn is_earliest_with(name: Text, batches: [Batch], at: Int) -> Bool {
+  0 <= at < batches.size
+    and has_name(batches[at], name)
+    and every earlier in 0..at { not has_name(batches[earlier], name) }
+}
+
+// The trial has this name, and is in the earliest batch in which any row does.
+pub spec fn is_meant_by(name: Text, trial: Trial, batches: [Batch]) -> Bool {
+  as_shown(trial.name) == as_shown(name) and any at, batch in batches {
+    is_earliest_with(name, batches, at) and batch.trials.has(trial)
+  }
+}
+
 // Looks no further than the earliest batch that has the name, even if that result is unacceptable.
 pub fn find(name: Text, names: [Text], batches: [Batch], measures: Measures) -> Trial {
   require names.size == batches.size
+  proved require every batch in batches {
+    every reject in batch.rejects { reject.scores.size == measures.size }
+  }
+
+  claim succeeds
+    == any at, batch in batches { is_earliest_with(name, batches, at) and accepts(batch, name) }
+  claim if succeeds {
+    is_meant_by(name, result, batches) and trials_in(batches).has(result)
+  }
 
   wanted = as_shown(name)
   for at, batch in batches {
@@ -52,7 +85,10 @@ pub fn find(name: Text, names: [Text], batches: [Batch], measures: Measures) -> 
 // Naming a result doesn't let it off the rules that no pick is beaten, and each adds some volume.
 pub fn check_worth_picking(trial: Trial, names: [Text], batches: [Batch], in_use: [Trial]) {
   require names.size == batches.size
+  proved require trials_in(batches).has(trial)
+  claim succeeds == is_worth_picking(trial, trials_in(batches), in_use)
 
+  proof cells.gains_unless_flat_or_held(trial.box, in_use.map(design => design.box), max_axes)
   for at, batch in batches {
     if batch.trials.first_where(other => other.box.beats(trial.box)) is some(winner) {
       fail Refusal.beaten(names[at], winner.name)

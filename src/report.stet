@@ -72,7 +72,19 @@ pub fn shortlist(
   first_name: Text?,
 ) -> Text {
   require names.size == batches.size, count >= 1
+  proved require every batch in batches {
+    every reject in batch.rejects { reject.scores.size == measures.size }
+  }
+
   claim terminates
+  claim if first_name is none { succeeds }
+
+  // Nobody is handed a list that doesn't start with the design that they promised.
+  claim before pick_table(picks, _, _, _, _) {
+    if first_name is some(name) {
+      picks.size > 0 and named.is_meant_by(name, picks[0].trial, batches)
+    }
+  }
 
   built: [Trial] = in_use?.trials else []
   first = first_name.map(name => named.find(name, names, batches, measures))

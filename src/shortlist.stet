@@ -67,11 +67,25 @@ spec fn wins_ties(trial: Trial, chosen: [Box], trials: [Trial]) -> Bool {
   }
 }
 
-// Each pick is the best of `trials` to follow those before it, and says what they cover together.
-spec fn is_greedy(picks: [Pick], trials: [Trial], in_use: [Trial]) -> Bool {
+// It's one of `trials`, none of them beats it, and it adds something to the designs in use.
+pub spec fn is_worth_picking(trial: Trial, trials: [Trial], in_use: [Trial]) -> Bool {
+  trials.has(trial) and not is_beaten(trial, trials) and gain(trial, cover(in_use, [])) > 0
+}
+
+// The pick is the `given` trial, and adds what it says. If none is given, it's the best there is.
+spec fn is_next(pick: Pick, chosen: [Box], trials: [Trial], given: Trial?) -> Bool {
+  if given is some(trial) {
+    pick.trial == trial and pick.adds.value() == gain(trial, chosen)
+  } else {
+    is_best(pick, chosen, trials) and wins_ties(pick.trial, chosen, trials)
+  }
+}
+
+// After any `first`, each pick is the best of `trials` to follow those before it. Every pick says
+// what they cover together.
+spec fn is_greedy(picks: [Pick], trials: [Trial], in_use: [Trial], first: Trial?) -> Bool {
   every at, pick in picks {
-    is_best(pick, cover(in_use, picks[..at]), trials)
-      and wins_ties(pick.trial, cover(in_use, picks[..at]), trials)
+    is_next(pick, cover(in_use, picks[..at]), trials, if at == 0 { first } else { none })
       and pick.covered.value() == cells_in(in_use, picks[..at + 1])
   }
 }
@@ -92,19 +106,23 @@ pub fn summarize(
   first: Trial? = none,
 ) -> Summary {
   require count >= 0
+  proved require if first is some(trial) { is_worth_picking(trial, trials_in(batches), in_use) }
   spec trials = trials_in(batches)
   claim result.already.value() == cells_of(in_use)
   claim result.covered.value() == cells_in(in_use, result.picks)
   claim result.total.value() == cells_of(in_use + trials)
 
-  claim is_greedy(result.picks, front_of(trials), in_use)
-  claim every at, pick in result.picks { is_best(pick, cover(in_use, result.picks[..at]), trials) }
+  claim is_greedy(result.picks, front_of(trials), in_use, first)
+  claim every at, pick in result.picks {
+    (at == 0 and first is not none) or is_best(pick, cover(in_use, result.picks[..at]), trials)
+  }
 
   // Nobody is told to build a beaten design, or one that's no better than what they already have.
   claim every pick in result.picks {
     trials.has(pick.trial)
       and not is_beaten(pick.trial, trials)
       and not is_matched(pick.trial, in_use)
+      and pick.adds.value() > 0
   }
 
   // The picks never claim more than the files have.
@@ -127,9 +145,9 @@ pub fn summarize(
   target = Target { percent, total: volume.union(boxes_of(base + kept)) }
   picks = choose(kept, base, already, count, target, first)
   covered = covered_by(picks, already)
-  proof only_the_best_in_use_matter(picks, kept, base, in_use)
-  proof best_of_the_front_is_best(picks, kept, trials_in(batches), in_use)
-  proof picks_are_new(picks, kept, in_use)
+  proof only_the_best_in_use_matter(picks, kept, base, in_use, first)
+  proof best_of_the_front_is_best(picks, kept, trials_in(batches), in_use, first)
+  proof picks_are_new(picks, kept, in_use, first)
   proof fronts_cover_as_much(base, in_use, kept, trials_in(batches))
   proof picks_cover_no_more(picks, kept, base)
   Summary {
@@ -168,11 +186,13 @@ pub proof fn no_row_beats_a_pick(
   in_use: [Trial],
   count: Int,
   percent: Percent,
+  first: Trial?,
 ) {
   require is_batch_of(batch, rows, measures), count >= 0
+  require if first is some(trial) { is_worth_picking(trial, trials_in(batches), in_use) }
   require batches.has(batch) or batch.trials == in_use
   require every trial in trials_in(batches) { is_scored(trial, measures) }
-  claim if summarize(batches, in_use, count, percent) returns summary {
+  claim if summarize(batches, in_use, count, percent, first) returns summary {
     every pick in summary.picks {
       every row in rows { not scores_beat(measures, row, pick.trial.scores) }
     }
@@ -187,7 +207,8 @@ pub proof fn no_row_beats_a_pick(
   }
 }
 
-// The batch of `whole` has the rows of `parts`, in order. Names may differ, since they're per file.
+// The batch of `whole` has the rows of `parts`, in order. Names may differ, since they're per file,
+// so each shortlist has its own copy of any first pick.
 pub proof fn splitting_changes_nothing(
   measures: Measures,
   rows: [List<List<Int>>],
@@ -198,13 +219,24 @@ pub proof fn splitting_changes_nothing(
   in_use: [Trial],
   count: Int,
   percent: Percent,
+  first: Trial?,
+  split_first: Trial?,
 ) {
   require rows.size == parts.size, count >= 0
   require before.size + max(parts.size, 1) + after.size <= Size.max_items()  // as any list is
   require every at, part in parts { is_batch_of(part, rows[at], measures) }
   require is_batch_of(whole, rows.flat_map(each => each), measures)
-  claim if summarize(before + [whole] + after, in_use, count, percent) returns one
-      and summarize(before + parts + after, in_use, count, percent) returns split {
+  require first?.scores == split_first?.scores, first?.box == split_first?.box
+  require if first is some(trial) {
+    is_worth_picking(trial, trials_in(before + [whole] + after), in_use)
+  }
+
+  require if split_first is some(trial) {
+    is_worth_picking(trial, trials_in(before + parts + after), in_use)
+  }
+
+  claim if summarize(before + [whole] + after, in_use, count, percent, first) returns one
+      and summarize(before + parts + after, in_use, count, percent, split_first) returns split {
     one.picks.size == split.picks.size
       and start_alike(one.picks, split.picks)
       and one.already.value() == split.already.value()
@@ -217,14 +249,16 @@ pub proof fn splitting_changes_nothing(
   parts_are_alike(measures, rows, whole, parts, before, after)
   fronts_are_alike(a, b, a.size)
   prove (in_use + a).map(trial => trial.box) == (in_use + b).map(trial => trial.box)
-  if summarize(before + [whole] + after, in_use, count, percent) returns one
-      and summarize(before + parts + after, in_use, count, percent) returns split {
+  if summarize(before + [whole] + after, in_use, count, percent, first) returns one
+      and summarize(before + parts + after, in_use, count, percent, split_first) returns split {
     same_choices(
       one.picks,
       split.picks,
       front_of(a),
       front_of(b),
       in_use,
+      first,
+      split_first,
       min(one.picks.size, split.picks.size),
     )
   }
@@ -236,18 +270,20 @@ pub proof fn a_target_only_ends_the_list(
   in_use: [Trial],
   count: Int,
   percent: Percent,
+  first: Trial?,
 ) {
   require count >= 0
-  claim if summarize(batches, in_use, count, percent) returns short
-      and summarize(batches, in_use, count, 100) returns full {
+  require if first is some(trial) { is_worth_picking(trial, trials_in(batches), in_use) }
+  claim if summarize(batches, in_use, count, percent, first) returns short
+      and summarize(batches, in_use, count, 100, first) returns full {
     short.picks.size <= full.picks.size
       and start_alike(short.picks, full.picks)
       and (every at, pick in short.picks { pick.trial == full.picks[at].trial })
       and short.total.value() == full.total.value()
   }
 
-  if summarize(batches, in_use, count, percent) returns short
-      and summarize(batches, in_use, count, 100) returns full {
+  if summarize(batches, in_use, count, percent, first) returns short
+      and summarize(batches, in_use, count, 100, first) returns full {
     spec kept = front_of(trials_in(batches))
     same_choices(
       short.picks,
@@ -255,6 +291,8 @@ pub proof fn a_target_only_ends_the_list(
       kept,
       kept,
       in_use,
+      first,
+      first,
       min(short.picks.size, full.picks.size),
     )
   }
@@ -275,7 +313,7 @@ fn choose(
   require count >= 0
   proved require already.value() == cells_of(in_use)
   claim result.size <= count
-  claim is_greedy(result, trials, in_use)
+  claim is_greedy(result, trials, in_use, first)
   claim are_needed(result, in_use, target.percent, target.total.value())
   claim result.size == count
     or reaches(cells_in(in_use, result), target.percent, target.total.value())
@@ -286,7 +324,7 @@ fn choose(
   while picks.size < count and not target.is_reached_by(covered_by(picks, already)) {
     invariant entrants(candidates) == trials
     invariant chosen == cover(in_use, picks) and are_bounded(candidates, chosen)
-    invariant is_greedy(picks, trials, in_use)
+    invariant is_greedy(picks, trials, in_use, first)
 
     pick = if picks.is_empty() and first is some(trial) {
       adds = volume.added(trial.box, chosen)

@@ -127,6 +127,42 @@ pub proof fn gains_diminish(box: Box, others: [Box], another: Box, axes: Axes) {
   grows(overlaps(box, others), overlaps(box, others + [another]), axes)
 }
 
+// A box's far corner is a cell of its own, unless the box is flat or one other holds all of it.
+pub proof fn gains_unless_flat_or_held(box: Box, others: [Box], axes: Axes) {
+  decreases (axes, 0)
+  claim (gain(box, others, axes) > 0)
+    == ((every axis in 0..axes { box.sides[axis] > 0 })
+      and not others.any(other => other.contains(box, axes)))
+
+  if others.any(other => other.contains(box, axes)) {
+    grows(others + [box], others, axes)
+  } else if axes > 0 {
+    gains_by_layer(box, others, axes - 1, longest_side)
+  }
+}
+
+proof fn gains_by_layer(box: Box, others: [Box], up: Axis, top: Int) {
+  require not others.any(other => other.contains(box, up + 1))
+  decreases (up, top)
+
+  spec gained = count_layers(others + [box], up, top) - count_layers(others, up, top)
+  claim gained >= 0
+  claim if any axis in 0..=up { box.sides[axis] == 0 } {
+    gained == 0
+  } else {
+    top < box.sides[up] or gained > 0
+  }
+
+  if top > 0 {
+    gains_by_layer(box, others, up, top - 1)
+    spec layer = reaching(others, up, top)
+    grows(layer, layer + [box], up)
+    gains_unless_flat_or_held(box, layer, up)
+    prove reaching(others + [box], up, top)
+      == if top <= box.sides[up] { layer + [box] } else { layer }
+  }
+}
+
 // Boxes that each gain nothing don't gain anything together.
 pub proof fn nothing_to_gain(boxes: [Box], chosen: [Box], axes: Axes) {
   require every box in boxes { gain(box, chosen, axes) <= 0 }

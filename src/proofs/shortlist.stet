@@ -52,9 +52,15 @@ proof fn same_start(base: [Trial], in_use: [Trial], picks: [Pick]) {
   }
 }
 
-proof fn only_the_best_in_use_matter(picks: [Pick], kept: [Trial], base: [Trial], in_use: [Trial]) {
-  require is_front(base, in_use), is_greedy(picks, kept, base)
-  claim is_greedy(picks, kept, in_use)
+proof fn only_the_best_in_use_matter(
+  picks: [Pick],
+  kept: [Trial],
+  base: [Trial],
+  in_use: [Trial],
+  first: Trial?,
+) {
+  require is_front(base, in_use), is_greedy(picks, kept, base, first)
+  claim is_greedy(picks, kept, in_use, first)
   claim every at in 0..=picks.size { cells_in(base, picks[..at]) == cells_in(in_use, picks[..at]) }
   claim cells_in(base, picks) == cells_in(in_use, picks)
 
@@ -66,24 +72,32 @@ proof fn only_the_best_in_use_matter(picks: [Pick], kept: [Trial], base: [Trial]
   }
 
   prove every at, pick in picks {
-    is_best(pick, cover(in_use, picks[..at]), kept)
-      and wins_ties(pick.trial, cover(in_use, picks[..at]), kept)
+    is_next(pick, cover(in_use, picks[..at]), kept, if at == 0 { first } else { none })
   } by {
     same_start(base, in_use, picks[..at])
   }
 }
 
-proof fn best_of_the_front_is_best(picks: [Pick], kept: [Trial], trials: [Trial], in_use: [Trial]) {
-  require is_front(kept, trials), is_greedy(picks, kept, in_use)
-  claim every at, pick in picks { is_best(pick, cover(in_use, picks[..at]), trials) } by {
+proof fn best_of_the_front_is_best(
+  picks: [Pick],
+  kept: [Trial],
+  trials: [Trial],
+  in_use: [Trial],
+  first: Trial?,
+) {
+  require is_front(kept, trials), is_greedy(picks, kept, in_use, first)
+  claim every at, pick in picks {
+    (at == 0 and first is not none) or is_best(pick, cover(in_use, picks[..at]), trials)
+  } by {
     front_gains_most(trials, kept, cover(in_use, picks[..at]))
   }
 }
 
 // A result that a design in use matches would add nothing.
-proof fn picks_are_new(picks: [Pick], kept: [Trial], in_use: [Trial]) {
-  require is_greedy(picks, kept, in_use)
-  claim every pick in picks { kept.has(pick.trial) }
+proof fn picks_are_new(picks: [Pick], kept: [Trial], in_use: [Trial], first: Trial?) {
+  require is_greedy(picks, kept, in_use, first)
+  require if first is some(trial) { kept.has(trial) and gain(trial, cover(in_use, [])) > 0 }
+  claim every pick in picks { kept.has(pick.trial) and pick.adds.value() > 0 }
   claim every at, pick in picks { not is_matched(pick.trial, in_use) } by {
     spec chosen = cover(in_use, picks[..at])
     if is_matched(pick.trial, in_use) { cells.grows(chosen + [pick.trial.box], chosen, max_axes) }
