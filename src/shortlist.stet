@@ -298,6 +298,48 @@ pub proof fn a_target_only_ends_the_list(
   }
 }
 
+// The result that would be picked first anyway may be named, and that gives the same summary.
+pub proof fn naming_the_best_changes_nothing(
+  batches: [Batch],
+  in_use: [Trial],
+  count: Int,
+  percent: Percent,
+  free: Summary,
+) {
+  require count >= 0, free == summarize(batches, in_use, count, percent)
+  require free.picks.size > 0
+
+  spec best = free.picks[0].trial
+  claim is_worth_picking(best, trials_in(batches), in_use)
+  claim if summarize(batches, in_use, count, percent, best) returns named {
+    named.picks.size == free.picks.size
+      and start_alike(named.picks, free.picks)
+      and (every at, pick in named.picks { pick.trial == free.picks[at].trial })
+      and named.replaced == free.replaced
+      and named.already.value() == free.already.value()
+      and named.covered.value() == free.covered.value()
+      and named.total.value() == free.total.value()
+      and named.is_reached == free.is_reached
+  }
+
+  spec kept = front_of(trials_in(batches))
+  prove is_worth_picking(best, trials_in(batches), in_use)
+  prove is_greedy(free.picks, kept, in_use, best)
+  if summarize(batches, in_use, count, percent, best) returns named {
+    spec size = min(named.picks.size, free.picks.size)
+    same_choices(named.picks, free.picks, kept, kept, in_use, best, best, size)
+    prove named.picks.size == free.picks.size
+    spec winners = free.picks.map(pick => pick.trial)
+    same_replacements(
+      named.replaced,
+      free.replaced,
+      named.picks.map(pick => pick.trial),
+      winners,
+      in_use,
+    )
+  }
+}
+
 fn covered_by(picks: [Pick], already: Integer) -> Integer { picks.last()?.covered else already }
 
 // Picks up to `count` results, until the target is reached. After any `first`, each is the one that

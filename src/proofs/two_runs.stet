@@ -54,6 +54,24 @@ proof fn same_choice(a: Pick, b: Pick, from_a: [Trial], from_b: [Trial], chosen:
   claim any at in 0..from_a.size { from_a[at] == a.trial and from_b[at] == b.trial }
 }
 
+proof fn same_replacements(
+  a: [Beaten],
+  b: [Beaten],
+  by_a: [Trial],
+  by_b: [Trial],
+  in_use: [Trial],
+) {
+  require by_a == by_b
+  require a.map(each => each.trial) == in_use.filter(trial => is_beaten(trial, by_a))
+  require b.map(each => each.trial) == in_use.filter(trial => is_beaten(trial, by_b))
+  require every each in a { has_first_winner(each, by_a) }
+  require every each in b { has_first_winner(each, by_b) }
+  claim a == b
+
+  filter_same(in_use, trial => is_beaten(trial, by_a), trial => is_beaten(trial, by_b))
+  prove every at, each in a { each.trial == b[at].trial and each.winner == b[at].winner }
+}
+
 proof fn fronts_are_alike(a: [Trial], b: [Trial], size: Int) {
   require are_alike(a, b), 0 <= size <= a.size
   decreases size
