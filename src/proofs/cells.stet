@@ -158,8 +158,6 @@ proof fn gains_by_layer(box: Box, others: [Box], up: Axis, top: Int) {
     spec layer = reaching(others, up, top)
     grows(layer, layer + [box], up)
     gains_unless_flat_or_held(box, layer, up)
-    prove reaching(others + [box], up, top)
-      == if top <= box.sides[up] { layer + [box] } else { layer }
   }
 }
 

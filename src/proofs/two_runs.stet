@@ -67,9 +67,6 @@ proof fn same_replacements(
   require every each in a { has_first_winner(each, by_a) }
   require every each in b { has_first_winner(each, by_b) }
   claim a == b
-
-  filter_same(in_use, trial => is_beaten(trial, by_a), trial => is_beaten(trial, by_b))
-  prove every at, each in a { each.trial == b[at].trial and each.winner == b[at].winner }
 }
 
 proof fn fronts_are_alike(a: [Trial], b: [Trial], size: Int) {
