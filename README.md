@@ -93,6 +93,28 @@ code is still 0.
     lean         70     100    10  180,000  540,000  95.2%
     cached       20     400    30   20,000  560,000  98.7%
 
+`--first NAME` makes that result the first pick, even if another would add more, and the rest are
+chosen on top of it. It counts toward `-n` and `--until` like any pick, and can be given only once.
+NAME is a whole name as the tables show it, matched by case, as in `--first 'fast (line 3)'`, or
+`--first=-O2` if it starts with a dash. If several batches have it, the earliest file's is meant.
+The designs in use aren't searched.
+
+    $ tradeoffs shortlist examples/spring.csv --worst delay=100,memory=500,cost=40 \
+        --first cached -n 3
+    shortlist: 3 of 6 results
+    volume: 560,000 of 567,500
+
+    pick      delay  memory  cost     adds  covered  share
+    cached       20     400    30   80,000   80,000  14.1%
+    lean         70     100    10  330,000  410,000  72.2%
+    balanced     40     200    20  150,000  560,000  98.7%
+
+There's no report, and a message says why, if no batch has that name, if the result is unacceptable,
+is beaten or would add no volume, or if the designs in use already reach the target of `--until`.
+
+    $ tradeoffs shortlist examples/spring.csv --worst delay=100,memory=500,cost=40 --first naive
+    tradeoffs: can't put naive first: it's beaten by balanced in examples/spring.csv
+
 `compare` takes two or more batches. `alone` is the volume that no other batch covers. It then lists
 each batch's kept results that no other batch matches or beats, with what each by itself `adds` to
 the other batches. Those can overlap, so they needn't sum to `alone`.
@@ -117,9 +139,9 @@ A file that's named more than once is one batch, in the place where it was first
 `-` can be named only once. Names are compared exactly as typed: a copy, a link or another spelling
 such as `./autumn.csv` is another batch, and so a rival.
 
-The exit code is 1 for a batch that can't be read, 2 for a bad command line and 3 for a report that
-can't be written (101 if it's the help). It's 141 if the reader of a pipe goes away, as with
-`| head`.
+The exit code is 1 for a batch that can't be read or a `--first` that can't be picked, 2 for a bad
+command line and 3 for a report that can't be written (101 if it's the help). It's 141 if the reader
+of a pipe goes away, as with `| head`.
 
 A thousand unbeaten results on four measures usually take under a second, however many files they
 come in. The slowest batches of that size that we could devise took about ten seconds on four cores,
@@ -143,12 +165,18 @@ box, as src/cells.stet defines it.
   Each one is either kept or beaten, in the order of the file, and a beaten one's `by` is the first
   kept result that beats it.
 - No row of any batch, or of the designs in use, beats a result on the shortlist. Each pick adds
-  something to the designs in use and the earlier picks, and at least as much as any other result
-  would. A tie goes to the earliest unbeaten result, by file and then by row.
+  something to the designs in use and the earlier picks. Unless `--first` named it, it adds at least
+  as much as any other result would, and a tie goes to the earliest unbeaten result, by file and
+  then by row.
+- With `--first`, a shortlist that's reported starts with a result of that name, from the earliest
+  batch that has the name. The total volume and the count of results don't depend on it.
+- Starting with the result that would be first anyway changes no pick, volume or replaced design,
+  nor whether the target is reached.
 - The shortlist is never longer than was asked, and is shorter only if it has reached its target, or
   with no target the whole volume. The target is found to be reached exactly when it is, and no pick
   is made after that. A target leaves the total as it is, and only cuts the list short.
-- Splitting a batch into several, in order, changes neither the picks' scores nor any volume.
+- Splitting a batch into several, in order, changes neither the picks' scores nor any volume, so
+  long as any `--first` is accepted for the same scores both times.
 - The designs in use that are `replaced` are exactly the acceptable ones that a pick beats, in
   order, and `by` is the first such pick. A pick's `batch` is the first that has that very result.
 - `shortlist` makes its report from the batch names on its command line, each whole and just once,
@@ -168,7 +196,9 @@ takes. The depth of the stack is checked at run time, and so is that the count o
 
 These are only tested:
 - Reading the options, including the default of five picks and the refusals, and passing the right
-  files, designs in use, measures, count and target to each report.
+  files, designs in use, measures, count, target and name to each report.
+- That `--first` matches a name just as the tables show it, that it's refused for no reasons but
+  those above, and which reason is given.
 - That naming a batch again leaves the whole report of `compare` or `shortlist` the same.
 - Reading a file as UTF-8, which message an invalid one gets, and the line that it names.
 - The names that results are given, and that no two in a batch look the same.
@@ -180,6 +210,7 @@ The tests run all three commands on generated batches, and compare all that they
 padding, with a model that lists every cell (src/model.tests). Those have up to 12 rows and two to
 four measures, any of which may be maximized. `compare` gets two to four of them and `shortlist` one
 to four, with awkward file names that may repeat, and with or without designs in use and a target.
+Each row of one or two batches is also tried as `--first`.
 Names and line numbers are checked on generated files with empty lines and cells that span lines.
 Fixed examples check the padding, and test/large.py checks batches of hundreds against a formula and
 a second algorithm. It also checks that `compare` and `shortlist` stay quick when the results come
