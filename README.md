@@ -148,62 +148,75 @@ come in. The slowest batches of that size that we could devise took about ten se
 or twenty with as many designs in use.
 
 ## What's proved, and what's tested
-These are proved for every batch. "Volume" means the number of unit cells that lie in at least one
-box, as src/cells.stet defines it.
+The rules below are proved for every batch. "Volume" means the number of unit cells that lie in at
+least one box, as src/cells.stet defines it. The proofs cover the calculations. Handing them the
+right files and options, and putting their answers in the right places in a report, is only tested.
+
+Reading a batch:
 - A file's text is accepted exactly when it's well-formed CSV, no heading repeats unless it's blank,
   each measure has a column, and each row has the header's length and a 64-bit score for each
   measure.
-- If a file is accepted, each row after its header is counted exactly once, as acceptable or not.
-  Each of its scores is the number in that measure's column.
-- A result has a box exactly when all its scores are acceptable, and otherwise the measures that it
+- Each row after the header is counted exactly once, as acceptable or not. Each of its scores is the
+  number in that measure's column.
+- A result has a box exactly when all its scores are acceptable. Otherwise, the measures that it
   fails are found. The box's sides are the distances to the worst point, and boxes beat one another
   just as their scores do.
+
+Volumes:
 - A batch's volume is exact, and counts overlap once. So do the `unique`, `adds`, `covered`,
   `alone`, in-use and combined volumes. `unique` is measured among the kept results only.
 - Adding a result never lowers the total, and adding a duplicate never changes it.
 - An acceptable result is discarded exactly when another beats it, and discarding loses no volume.
-  Each one is either kept or beaten, in the order of the file, and a beaten one's `by` is the first
-  kept result that beats it.
-- No row of any batch, or of the designs in use, beats a result on the shortlist. Each pick adds
-  something to the designs in use and the earlier picks. Unless `--first` named it, it adds at least
-  as much as any other result would, and a tie goes to the earliest unbeaten result, by file and
-  then by row.
-- With `--first`, a shortlist that's reported starts with a result of that name, from the earliest
-  batch that has the name. The total volume and the count of results don't depend on it.
-- Starting with the result that would be first anyway changes no pick, volume or replaced design,
-  nor whether the target is reached.
-- The shortlist is never longer than was asked, and is shorter only if it has reached its target, or
-  with no target the whole volume. The target is found to be reached exactly when it is, and no pick
-  is made after that. A target leaves the total as it is, and only cuts the list short.
-- Splitting a batch into several, in order, changes neither the picks' scores nor any volume, so
-  long as any `--first` is accepted for the same scores both times.
-- The designs in use that are `replaced` are exactly the acceptable ones that a pick beats, in
-  order, and `by` is the first such pick. A pick's `batch` is the first that has that very result.
-- `shortlist` makes its report from the batch names on its command line, each whole and just once,
-  in the order in which they were first given, and without that of `--have`.
-- `compare` makes its report from two or more batch names. They're the names on its command line,
-  each whole and just once, in the order in which they were first given.
-- Each batch is compared with all of the others. The tradeoffs that it offers alone are exactly its
-  kept results that no other batch matches or beats, once each and in order.
-- A volume is written with all of its digits. A share is rounded to the nearest 0.1%, except that
-  it's never rounded to nothing or everything, and its part is never more than its whole.
-- Parsing a batch and making a report always come to an end. No index, lookup or requirement in this
-  program's own code can fail.
+  Kept and beaten results stay in the order of the file, and `by` is the first kept result that
+  beats the row.
+- A volume is written with all of its digits. A share is never over 100%. It's rounded to the
+  nearest 0.1%, but never to nothing or everything.
 
-The proofs rely on the claims of the libraries, such as what the rows and cells of a CSV file are.
-They don't rule out a panic in a library or running out of memory, and don't say how long a run
-takes. The depth of the stack is checked at run time, and so is that the count of rows fits 64 bits.
+The shortlist:
+- No row of any batch, or of the designs in use, beats a pick.
+- Each pick adds some volume to the designs in use and the earlier picks. Unless `--first` named it,
+  no other result would add more, and a tie goes to the earliest unbeaten result, by file and then
+  by row.
+- The list is never longer than was asked. It's shorter only if it has reached its target or, with
+  no target, covers the whole volume.
+- A target is called reached exactly when it is, and no pick is made after that. It only cuts the
+  list short, and leaves the total as it is.
+- With `--first`, the list starts with a result of that name from the earliest batch that has the
+  name, or else there's no report. The total volume and the count of results don't change. Whether
+  two names match is only tested.
+- If `--first` finds the result that would be first anyway, no pick, volume or replaced design
+  changes, nor whether the target is reached. But if an earlier batch has a result of the same name,
+  `--first` finds that one instead, and the report can change.
+- Splitting a batch into several files, in order, changes neither the picks' scores nor any volume.
+  Splitting can change a name such as `line 4`, so any `--first` must still find the same row.
+- The `replaced` designs are exactly the acceptable ones in use that a pick beats, in order, and
+  `by` is the first such pick.
+- A pick's `batch` is the first that has a result with its name and scores.
+
+Several batches:
+- `shortlist` and `compare` use each batch name whole and just once, in the order in which the names
+  were first given. `shortlist` leaves out the name given to `--have`, and `compare` has at least
+  two.
+- `compare` sets each batch against all of the others. The tradeoffs that a batch offers alone are
+  exactly its kept results that no other batch matches or beats, once each and in order.
+
+It's also proved that parsing a batch and making a report always come to an end, and that no index,
+lookup or requirement in this program's own code can fail. That doesn't say how long a run takes, or
+rule out a panic in a library or running out of memory. Two things are checked at run time instead:
+the depth of the stack, and that the count of rows fits 64 bits. All of the proofs rely on the
+claims of the libraries, such as what the rows and cells of a CSV file are.
 
 These are only tested:
-- Reading the options, including the default of five picks and the refusals, and passing the right
-  files, designs in use, measures, count, target and name to each report.
-- That `--first` matches a name just as the tables show it, that it's refused for no reasons but
-  those above, and which reason is given.
+- Reading the options, including the default of five picks and the refusals.
+- That the calculations get the right files, designs in use, measures, count, target and name, and
+  that each batch name goes with its own file's results.
+- That `--first` matches a name just as the tables show it, that it's refused only for the reasons
+  under Commands, and which reason is given.
 - That naming a batch again leaves the whole report of `compare` or `shortlist` the same.
-- Reading a file as UTF-8, which message an invalid one gets, and the line that it names.
+- Reading a file as UTF-8, which message an invalid file gets, and the line that it names.
 - The names that results are given, and that no two in a batch look the same.
 - The layout of the reports in src/report.stet: that each name and proved figure goes whole in its
-  own row and column, that each share is taken of the right total, and how the summary is worded.
+  own row and column, that each share is taken of the right total, and the summary's lines.
 - The exit codes.
 
 The tests run all three commands on generated batches, and compare all that they print, apart from
