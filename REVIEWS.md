@@ -48,3 +48,44 @@ the header `name,a,b`, and the command has `-w a=10,b=10`.
    final line end, so only a warning about its absence could show this.
 
 Cosmetic: a long list is headed `shortlist: 1000 of 1,000 results`, with a comma in just one count.
+
+## 2027-01-08, of e1da378
+No bug found. This review looked where the one above didn't, and that one's six cases still stand.
+
+### What was tried
+- 450 runs on batches of 50 to 250 rows, against a separate model that keeps each cell as a bit.
+  They had two to four measures, `--maximize`, three to five files, `--have`, `--until` and
+  `--first`. Every volume, pick, offer and `by` that was compared agreed.
+- Input from a terminal, a socket, a named pipe, a non-blocking pipe and a writer that pauses for
+  70 s. Closed input and output, a slow reader, one core and a small stack.
+- 5,000 files with only 64 open at once, and files named `help`, `~`, `@a`, `a=b.csv` or `-x.csv`.
+- Limits split before and after the command, joined and empty values, and ways to slip in a second
+  `--have`. Quotes that span rows, commented rows, signed or padded scores, and very long names.
+- Speed. A search for the slowest 1,000 results found a `shortlist --until 100` of 13 s, near the
+  ten that README.md gives. 5,000 nearly all unbeaten results, alone or against as many, took at
+  most 7 s. On 365 files of 300 rows, `compare` took 25 s and `shortlist` 1 s.
+
+### For the owner to decide
+None of these breaks a stated rule, but each could mislead a user, and exits with 0. Unless it says
+otherwise, a file has the header `name,a,b`, and the command has `-w a=10,b=10`.
+
+1. **`--have live*.csv` takes only the first file as in use.** new.csv has `new,1,6`, live1.csv has
+   `old,5,5` and live2.csv has `built,2,2`. In `shortlist new.csv --have live*.csv`, the shell leaves
+   live2.csv as a batch, so the first pick is `built`, which is already built. Only the `batch`
+   column and the counts show it, though a second `--have` is refused. Should several be allowed?
+2. **Ditto marks can swallow a row.** With the header `name,a,b,notes`, take the rows `fast,1,8,ok`,
+   `mid,4,4,"`, `best,3,3,"` and `small,8,1,ok`. The two marks make one quoted cell, so `shortlist`
+   says `3 of 3 results`, never shows `best`, and picks `mid`, which `best` beats. It's valid CSV,
+   and the column isn't printed. Should a cell that spans lines get a warning?
+3. **`--until` can ask for more designs than are needed.** With `mid,3,3`, `fast,1,5` and
+   `small,5,1`, `shortlist --until 90` picks all three, though `fast` and `small` alone cover 94.2%.
+   README.md says that the choice is greedy, but the option was asked for to say "how many are
+   enough". Should a pick that the target no longer needs be pointed out?
+4. **A name that's repeated within a file is hidden from `--first`.** x.csv has `fast,1,8` and
+   `fast,4,4`, which are shown as `fast (line 2)` and `fast (line 3)`. `shortlist x.csv --first
+   fast` says that no batch has that name, and offers neither. With y.csv after it, which has
+   `fast,8,1`, it silently picks y.csv's. So a second trial of a design changes which file is meant.
+5. **A design in use that's past a limit is never listed as replaced.** live.csv has `old,11,5` and
+   new.csv has `new,1,4`. `shortlist new.csv --have live.csv` counts `1 unacceptable`, but doesn't
+   name `old`, though `new` beats it. The ticket asked for that, but it's the design that most needs
+   replacing. `compare new.csv live.csv` shows a volume of 0 for live.csv, with no word of why.
