@@ -517,6 +517,25 @@ test "--first means the result in the earliest file that has the name" with scen
   })
 }
 
+test "a second trial doesn't make --first take a later file's design" with scenarios {
+  with_tool(() => {
+    write_file("x.csv", "name,a,b\nfast,1,8\nfast,4,4\n")
+    write_file("y.csv", "name,a,b\nfast,8,1\n")
+    options = "--worst a=10,b=10 --first fast"
+    expect run_command("shortlist {each("x.csv y.csv", "x.csv")} {options}")
+      == not_first("fast", "in x.csv it needs a line number, as in fast (line 2) or fast (line 3)")
+    expect run_command("shortlist y.csv x.csv {options}") == printed("""
+      shortlist: 3 of 3 results
+      volume: 48 of 48
+
+      pick           batch  a  b  adds  covered   share
+      fast           y.csv  8  1    18       18   37.5%
+      fast (line 3)  x.csv  4  4    24       42   87.5%
+      fast (line 2)  x.csv  1  8     6       48  100.0%
+      """)
+  })
+}
+
 test "the named result counts toward the target, and can replace a design in use" with scenarios {
   with_tool(() => {
     write_file("new.csv", "design,delay,cost\nmid,4,4\nquick,1,6\ncheap,8,1\n")
