@@ -25,7 +25,8 @@
     pick is made after that.
 14. The result that `--first` names is the first pick, or else there's no report.
 15. `--first` never changes the total volume, or the count of results.
-16. Naming the result that would have been picked first anyway changes nothing in the report.
+16. If `--first` means the result that would be first anyway, nothing in the report changes.
+17. `--first` never passes over a file that has the name, in favor of a later one.
 
 ## Other rules
 - A result is beaten if another is no worse on any measure, and better on at least one.
@@ -52,8 +53,8 @@
   `--have live.csv`. It's read after the batches, and only the first bad file is reported.
 - A second `--have` or `--first` is refused even if it has the same value. If `-n` or `--until` is
   given again, the last one counts.
-- `--first` means the earliest file's result of that name even if that one is refused, and a later
-  file's wouldn't be. It may name any one of several results that have the same scores.
+- `--first` may name any one of several results that have the same scores. A blank name isn't a
+  name, so such a row goes only by `line N`.
 - `--first` compares names as a table prints them, so a control character can be typed as itself or
   as the replacement mark, and a direction mark can be left out. Spacing and accents must be exact.
 - A bad file is reported before a refusal of `--first`. A refusal names the first result that beats

@@ -96,8 +96,12 @@ code is still 0.
 `--first NAME` makes that result the first pick, even if another would add more, and the rest are
 chosen on top of it. It counts toward `-n` and `--until` like any pick, and can be given only once.
 NAME is a whole name as the tables show it, matched by case, as in `--first 'fast (line 3)'`, or
-`--first=-O2` if it starts with a dash. If several batches have it, the earliest file's is meant.
-The designs in use aren't searched.
+`--first=-O2` if it starts with a dash. The designs in use aren't searched.
+
+A file has a name if a row is shown under it, or was given it in the file. Only the earliest such
+file counts, even if a later one's result is better. If a row there is shown under the name, that
+row is meant. Otherwise the name is refused, and the message offers the shown names of the first two
+rows that were given it, such as `fast (line 2)` and `fast (line 3)`.
 
     $ tradeoffs shortlist examples/spring.csv --worst delay=100,memory=500,cost=40 \
         --first cached -n 3

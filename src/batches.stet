@@ -13,7 +13,11 @@ pub fn boxes_of(trials: [Trial]) -> List<Box> { trials.map(trial => trial.box) }
 // A result that's past the worst acceptable point, and so has no box.
 pub data Reject { name: Text, scores: List<Int> }
 
-pub data Batch { trials: List<Trial>, rejects: List<Reject> }
+// A row that's shown under `name`, though its file gave it `label`, which isn't blank.
+pub data Renamed { label: Text, name: Text }
+
+// Each list is in the order of the file. A renamed row is also a trial or a reject.
+pub data Batch { trials: List<Trial>, rejects: List<Reject>, renamed: List<Renamed> = [] }
 
 pub fn Batch.size(self) -> Int { @trials.size + @rejects.size }
 
@@ -132,12 +136,17 @@ fn batch_of_rows(rows: [Row], measures: Measures) -> Batch {
   proved require every row in rows { row.scores.size == measures.size }
   claim is_batch_of(result, rows.map(row => row.scores), measures)
 
-  names = names_of(rows)
+  looks = rows.map(row => look_of(row.label))
+  names = names_of(rows, looks)
   var batch = Batch { trials: [], rejects: [] }
   for at, row in rows {
     invariant is_batch_of(batch, rows[..at].map(each => each.scores), measures)
 
     name = names[at]
+    if name != row.label and not looks[at].is_empty() {
+      batch.renamed.push(Renamed { label: row.label, name })
+    }
+
     if box_of(measures, row.scores) is some(box) {
       batch.trials.push(Trial { name, scores: row.scores, box })
     } else {
@@ -150,10 +159,10 @@ fn batch_of_rows(rows: [Row], measures: Measures) -> Batch {
 
 // A row goes by its label, unless that's blank, or looks like another row's with or without its
 // line number. It then has its own line number, so no two names look the same.
-fn names_of(rows: [Row]) -> List<Text> {
+fn names_of(rows: [Row], looks: [Text]) -> List<Text> {
+  proved require looks.size == rows.size
   claim result.size == rows.size
 
-  looks = rows.map(row => look_of(row.label))
   var uses = Map<Text, Int>()
   for at, look in looks {
     uses.increment(look)

@@ -571,7 +571,7 @@ test "--first can name the later of two equal results" with scenarios {
       fast (line 3)     9     8    18       18  42.9%
       """)
     expect run_command("{command} --first fast")
-      == not_first("fast", "no batch has a result of that name")
+      == not_first("fast", "in t.csv it needs a line number, as in fast (line 2) or fast (line 3)")
   })
 }
 

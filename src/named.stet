@@ -10,6 +10,7 @@ import ./shortlist { is_worth_picking }
 // Why the named result can't be the first pick.
 pub type Refusal =
   | missing
+  | renamed(batch: Text, offers: List<Text>)
   | unacceptable(batch: Text, on: List<Text>)
   | beaten(batch: Text, by: Text)
   | matched_in_use(by: Text)
@@ -20,6 +21,8 @@ pub Refusal is Shown {
   fn text(self) -> LogLine {
     match self {
       :missing => "no batch has a result of that name"
+      :renamed(batch, offers) =>
+        "in {batch} it needs a line number, as in {system.unquoted_line(offers.join(" or "))}"
       :unacceptable(batch, on) =>
         "its row in {batch} is unacceptable on {system.unquoted_line(on.join(", "))}"
       :beaten(batch, by) => "it's beaten by {by} in {batch}"
@@ -38,8 +41,11 @@ spec fn accepts(batch: Batch, name: Text) -> Bool {
   any trial in batch.trials { as_shown(trial.name) == as_shown(name) }
 }
 
+// A row is shown under the name, or was given it in the file.
 spec fn has_name(batch: Batch, name: Text) -> Bool {
-  accepts(batch, name) or any reject in batch.rejects { as_shown(reject.name) == as_shown(name) }
+  accepts(batch, name)
+    or (any reject in batch.rejects { as_shown(reject.name) == as_shown(name) })
+    or any row in batch.renamed { as_shown(row.label) == as_shown(name) }
 }
 
 spec fn is_earliest_with(name: Text, batches: [Batch], at: Int) -> Bool {
@@ -55,7 +61,7 @@ pub spec fn is_meant_by(name: Text, trial: Trial, batches: [Batch]) -> Bool {
   }
 }
 
-// Looks no further than the earliest batch that has the name, even if that result is unacceptable.
+// Looks no further than the earliest batch that has the name, even if it's refused there.
 pub fn find(name: Text, names: [Text], batches: [Batch], measures: Measures) -> Trial {
   require names.size == batches.size
   proved require every batch in batches {
@@ -76,6 +82,12 @@ pub fn find(name: Text, names: [Text], batches: [Batch], measures: Measures) -> 
 
     if batch.rejects.first_where(each => as_shown(each.name) == wanted) is some(reject) {
       fail Refusal.unacceptable(names[at], failed_by(measures, reject.scores))
+    }
+
+    given = batch.renamed.filter(row => as_shown(row.label) == wanted)
+    if not given.is_empty() {
+      offers: List<Text> = given.first_items(2).map(row => as_shown(row.name).trim())
+      fail Refusal.renamed(names[at], offers)
     }
   }
 
