@@ -591,6 +591,30 @@ test "--first takes a name as the tables show it" with scenarios {
   })
 }
 
+test "--first doesn't tell apart names that look alike" with scenarios {
+  with_tool(() => {
+    write_file("one.csv", "name,a,b\nfast\u{a0},1,8\n")
+    write_file("new.csv", "name,a,b\nfast,3,3\n")
+    expect run_command("shortlist one.csv new.csv -w a=10,b=10 --first fast -n 1") == printed("""
+      shortlist: 1 of 2 results
+      volume: 18 of 53
+
+      pick   batch    a  b  adds  covered  share
+      fast\u{a0}  one.csv  1  8    18       18  34.0%
+      """)
+
+    write_file("one.csv", "name,a,b\nmid,4,4\ncaf\u{e9},1,8\n")
+    expect run_command("shortlist one.csv -w a=10,b=10 --first cafe\u{301}") == printed("""
+      shortlist: 2 of 2 results
+      volume: 42 of 42
+
+      pick  a  b  adds  covered   share
+      caf\u{e9}  1  8    18       18   42.9%
+      mid   4  4    24       42  100.0%
+      """)
+  })
+}
+
 test "--first needs a whole name in the right case, and doesn't search --have" with scenarios {
   with_tool(() => {
     write_file("new.csv", "design,delay,cost\nmid,4,4\nQuick,1,6\nquicker,0,8\n")
