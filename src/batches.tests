@@ -1,4 +1,5 @@
 import ./grid { box }
+import ./spellings { Label, as_seen, as_typed }
 
 fn batch_of(text: Str) -> Batch { parse(text, measures.parse(["delay=10,cost=20"], [])) }
 
@@ -68,30 +69,6 @@ fn add_row(edit text: Text, layout: Layout, label: Str, scores: Str) -> Int {
   line
 }
 
-// Labels are made of these pieces, so that they often look like one another or like a given name.
-table Piece | typed: Str  | seen: Str {
-  letter    | "a"         | "a"
-  capital   | "A"         | "A"
-  accented  | "\u{e9}"    | "\u{e9}"
-  combined  | "e\u{301}"  | "\u{e9}"
-  space     | " "         | " "
-  no_break  | "\u{a0}"    | " "
-  mark      | "\u{200e}"  | ""
-  no_width  | "\u{200b}"  | ""
-  bell      | "\u{7}"     | "\u{fffd}"
-  escape    | "\u{1b}"    | "\u{fffd}"
-  line_2    | "line 2"    | "line 2"
-  line_3    | "line 3"    | "line 3"
-  after_2   | " (line 2)" | " (line 2)"
-  after_3   | " (line 3)" | " (line 3)"
-}
-
-fn as_seen(name: Str) -> Text {
-  var seen: Text = name
-  for piece in Piece.all { seen = seen.replace(piece.typed, piece.seen) }
-  seen.words().list().join(" ")
-}
-
 fn with_line(label: Str, line: Int) -> Text {
   if label == "" { "line {line}" } else { "{label} (line {line})" }
 }
@@ -119,10 +96,8 @@ fn expect_own_names(labels: [Text], layouts: [Layout]) {
   }
 }
 
-type Label = List<Piece> where it.size <= 3
-
 test "each row has a name of its own, which leads back to that row" (drawn: List<(Label, Layout)>) {
-  labels = drawn.map(((label, _)) => label.map(piece => piece.typed).join(""))
+  labels = drawn.map(((label, _)) => as_typed(label))
   plain = Layout { empty_lines: 0, breaks_before: 0, breaks_after: 0, is_crlf: false }
   expect_own_names(labels, List.filled(labels.size, plain))
   expect_own_names(labels, drawn.map(((_, layout)) => layout))

@@ -1,7 +1,22 @@
-// Some of these are what a row with another of them is shown as.
-const labels: List<Text> = ["", "a", "b", "a (line 2)", "a (line 3)", "line 2", `12" disk`]
+import ./spellings { Label, Piece, as_seen, as_typed }
 
-type Choice = Int where 0 <= it < 7
+// Some of these look alike, and some are what a row with another of them is shown as.
+const labels: List<Text> = [
+  "",
+  "a",
+  "b",
+  "a (line 2)",
+  "a (line 3)",
+  "line 2",
+  `12" disk`,
+  "\u{200b}",
+  "a\u{a0}",
+  "a\u{200e}  (line 2)",
+  "\u{e9}\u{7}",
+  "e\u{301}\u{1b}",
+]
+
+type Choice = Int where 0 <= it < 12
 data Entry { label: Choice, is_acceptable: Bool }
 type File = List<Entry> where it.size <= 4
 
@@ -30,14 +45,15 @@ fn rows_of(entries: File, batch: Batch) -> List<Row> {
 }
 
 // What's right for --first, in the words of README.md.
-fn expected(name: Str, files: [List<Row>]) -> Text {
+fn expected(typed: Str, files: [List<Row>]) -> Text {
+  name = as_seen(typed)
   for at, rows in files {
-    if rows.first_where(row => row.shown == name) is some(row) {
+    if rows.first_where(row => as_seen(row.shown) == name) is some(row) {
       trial = row.trial else return "its row in f{at} is unacceptable on file"
       return "picks {trial.scores}"
     }
 
-    offers = rows.filter(row => name != "" and row.given == name).map(row => row.shown)
+    offers = rows.filter(row => name != "" and as_seen(row.given) == name).map(row => row.shown)
     if not offers.is_empty() {
       return "in f{at} it needs a line number, as in {offers.first_items(2).join(" or ")}"
     }
@@ -47,7 +63,10 @@ fn expected(name: Str, files: [List<Row>]) -> Text {
 }
 
 fn found(name: Text, all: [Batch]) -> Text {
-  trial = find(name, ["f0", "f1", "f2"], all, limits()) catch e { return "{e}" }
+  trial = find(name, List.filled_by(all.size, at => "f{at}"), all, limits()) catch e {
+    return "{e}"
+  }
+
   "picks {trial.scores}"
 }
 
@@ -55,6 +74,26 @@ test "--first is settled by the earliest file that shows or gives the name" (fil
   all = List.filled_by(3, at => batch_of(files[at], at))
   rows = List.filled_by(3, at => rows_of(files[at], all[at]))
   for name in labels + rows.flat_map(each => each.map(row => row.shown)) {
-    expect found(name, all) == expected(name, rows)
+    expect as_seen(found(name, all)) == as_seen(expected(name, rows))
+  }
+}
+
+test "two names match exactly when they look alike, as they do within a file" (label: Label) {
+  given = as_typed(label)
+  alone = batches.parse("name,file,row\n{given},0,0\n", limits())
+  if as_seen(given) == "" { return }
+
+  // Each name that's tried has one piece put in, or in place of another.
+  for piece in Piece.all {
+    for at in 0..=label.size {
+      for rest in [label[at..], label[min(at + 1, label.size)..]] {
+        typed = (label[..at] + [piece] + rest).map(each => each.typed).join("")
+        is_match = found(typed, [alone]) == "picks [0, 0]"
+        expect is_match == (as_seen(typed) == as_seen(given))
+
+        both = batches.parse("name,file,row\n{given},0,0\n{typed},0,1\n", limits())
+        if is_match { expect both.trials[0].name == "{given.trim()} (line 2)" }
+      }
+    }
   }
 }
