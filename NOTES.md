@@ -55,8 +55,6 @@
   given again, the last one counts.
 - `--first` may name any one of several results that have the same scores. A blank name isn't a
   name, so such a row goes only by `line N`.
-- `--first` compares names as a table prints them, so a control character can be typed as itself or
-  as the replacement mark, and a direction mark can be left out. Spacing and accents must be exact.
 - A bad file is reported before a refusal of `--first`. A refusal names the first result that beats
   the named one, or else the first design in use that matches or beats it.
 - A result is called `line N` if its name is blank or invisible, or the first column is a measure.

@@ -95,8 +95,9 @@ code is still 0.
 
 `--first NAME` makes that result the first pick, even if another would add more, and the rest are
 chosen on top of it. It counts toward `-n` and `--until` like any pick, and can be given only once.
-NAME is a whole name as the tables show it, matched by case, as in `--first 'fast (line 3)'`, or
-`--first=-O2` if it starts with a dash. The designs in use aren't searched.
+NAME is a whole name as the tables show it, as in `--first 'fast (line 3)'`, or `--first=-O2` if it
+starts with a dash. Names match if they look alike, whatever their spacing, their invisible
+characters or how an accent was typed, but case counts. The designs in use aren't searched.
 
 A file has a name if a row is shown under it, or was given it in the file. Only the earliest such
 file counts, even if a later one's result is better. If a row there is shown under the name, that

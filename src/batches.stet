@@ -180,8 +180,9 @@ fn numbered(label: Str, line: Int) -> Text {
   if label.is_empty() { "line {line}" } else { "{label} (line {line})" }
 }
 
-// What a reader sees of a label in a table, which replaces control characters.
-fn look_of(label: Text) -> Text {
+// What a reader sees of a label in a table, which replaces control characters. Names are only ever
+// compared by this.
+pub fn look_of(label: Text) -> Text {
   var visible = ""
   for char in unicode.format_table([[label]], []).chars {
     if not unicode.is_default_ignorable(char) { visible.push_char(char) }

@@ -584,6 +584,7 @@ test "--first takes a name as the tables show it" with scenarios {
       ("a\tb", "a\u{fffd}b", "a\u{fffd}b"),
       ("a\tb", "a\tb", "a\u{fffd}b"),
       ("a\u{200e}b", "ab", "ab"),
+      ("end", "end ", "end"),
     )
     input = "design,delay,cost\nmid,4,4\n{label},8,1\n"
     run = run_command("shortlist - -w delay=10,cost=10 -n 1 '--first={typed}'", input)
@@ -620,7 +621,7 @@ test "--first needs a whole name in the right case, and doesn't search --have" w
     write_file("new.csv", "design,delay,cost\nmid,4,4\nQuick,1,6\nquicker,0,8\n")
     write_file("live.csv", "design,delay,cost\nquick,7,2\n")
     files = each("new.csv", "live.csv new.csv")
-    name = each("quick", "", "mid ", "line 2", "mid (line 2)", `12" disk`)
+    name = each("quick", "", "m id", "line 2", "mid (line 2)", `12" disk`)
     expect run_command(
       "shortlist {files} --worst delay=10,cost=10 --first '{name}' --have live.csv"
     ) == not_first(name, "no batch has a result of that name")

@@ -1,7 +1,7 @@
 // Finds the result that --first names, and checks that it may be on the shortlist.
 import system
 import unicode
-import ./batches { Batch, Trial, trials_in }
+import ./batches { Batch, Trial, look_of, trials_in }
 import ./boxes { max_axes }
 import ./cells
 import ./measures { Measures, failed_by }
@@ -33,19 +33,15 @@ pub Refusal is Shown {
   }
 }
 
-// A table replaces control characters and leaves out direction marks, so a name that's copied from
-// one may not be the name in the file.
-fn as_shown(name: Text) -> Text { unicode.format_table([[name]], []) }
-
 spec fn accepts(batch: Batch, name: Text) -> Bool {
-  any trial in batch.trials { as_shown(trial.name) == as_shown(name) }
+  any trial in batch.trials { look_of(trial.name) == look_of(name) }
 }
 
 // A row is shown under the name, or was given it in the file.
 spec fn has_name(batch: Batch, name: Text) -> Bool {
   accepts(batch, name)
-    or (any reject in batch.rejects { as_shown(reject.name) == as_shown(name) })
-    or any row in batch.renamed { as_shown(row.label) == as_shown(name) }
+    or (any reject in batch.rejects { look_of(reject.name) == look_of(name) })
+    or any row in batch.renamed { look_of(row.label) == look_of(name) }
 }
 
 spec fn is_earliest_with(name: Text, batches: [Batch], at: Int) -> Bool {
@@ -56,7 +52,7 @@ spec fn is_earliest_with(name: Text, batches: [Batch], at: Int) -> Bool {
 
 // The trial has this name, and is in the earliest batch in which any row does.
 pub spec fn is_meant_by(name: Text, trial: Trial, batches: [Batch]) -> Bool {
-  as_shown(trial.name) == as_shown(name) and any at, batch in batches {
+  look_of(trial.name) == look_of(name) and any at, batch in batches {
     is_earliest_with(name, batches, at) and batch.trials.has(trial)
   }
 }
@@ -74,19 +70,21 @@ pub fn find(name: Text, names: [Text], batches: [Batch], measures: Measures) -> 
     is_meant_by(name, result, batches) and trials_in(batches).has(result)
   }
 
-  wanted = as_shown(name)
+  wanted = look_of(name)
   for at, batch in batches {
-    if batch.trials.first_where(each => as_shown(each.name) == wanted) is some(trial) {
+    if batch.trials.first_where(each => look_of(each.name) == wanted) is some(trial) {
       return trial
     }
 
-    if batch.rejects.first_where(each => as_shown(each.name) == wanted) is some(reject) {
+    if batch.rejects.first_where(each => look_of(each.name) == wanted) is some(reject) {
       fail Refusal.unacceptable(names[at], failed_by(measures, reject.scores))
     }
 
-    given = batch.renamed.filter(row => as_shown(row.label) == wanted)
+    given = batch.renamed.filter(row => look_of(row.label) == wanted)
     if not given.is_empty() {
-      offers: List<Text> = given.first_items(2).map(row => as_shown(row.name).trim())
+      // They're offered as a table prints them, since a message's escapes couldn't be typed back.
+      offers: List<Text> =
+        given.first_items(2).map(row => unicode.format_table([[row.name]], []).trim())
       fail Refusal.renamed(names[at], offers)
     }
   }
