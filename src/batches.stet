@@ -183,6 +183,11 @@ fn numbered(label: Str, line: Int) -> Text {
 // What a reader sees of a label in a table, which replaces control characters. Names are only ever
 // compared by this.
 pub fn look_of(label: Text) -> Text {
+  // For speed, since in printable ASCII only the spacing can differ.
+  if label.bytes.all(byte => byte is ' '..='~') {
+    return if label.has(' ') { label.words().list().join(" ") } else { label }
+  }
+
   var visible = ""
   for char in unicode.format_table([[label]], []).chars {
     if not unicode.is_default_ignorable(char) { visible.push_char(char) }
