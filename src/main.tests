@@ -453,6 +453,49 @@ test "a target can be reached with no picks" with scenarios {
   })
 }
 
+test "a target isn't reached if there's no volume" with scenarios {
+  with_tool(() => {
+    write_file("t.csv", "name,a,b\nslow,11,5\nbig,5,12\n")
+    expect run_command("shortlist t.csv --worst a=10,b=10 --until 90") == printed("""
+      shortlist: 0 of 2 results
+      volume: 0 of 0
+      unacceptable: 2
+      target: 90% not reached
+      """)
+
+    // The count of unacceptable results leaves out the designs in use.
+    write_file("t.csv", "name,a,b\nedge,10,5\n")
+    write_file("live.csv", "name,a,b\nold,11,5\n")
+    expect run_command("shortlist t.csv --worst a=10,b=10 --until 1 --have live.csv") == printed("""
+      shortlist: 0 of 1 result
+      volume: 0 of 0
+      in use: 0 acceptable, 1 unacceptable, covering 0
+      target: 1% not reached
+      """)
+  })
+}
+
+test "compare counts the unacceptable results, and a repeated batch's once" with scenarios {
+  with_tool(() => {
+    write_file("a.csv", "name,a,b\nfast,1,8\nslow,11,5\n")
+    write_file("b.csv", "name,a,b\nbig,5,12\nmid,4,4\nhuge,0,20\n")
+    expect run_command("compare a.csv b.csv a.csv --worst a=10,b=10") == printed("""
+      combined volume: 42
+      unacceptable: 3
+
+      batch  results  volume  share  alone
+      a.csv        2      18  42.9%      6
+      b.csv        3      36  85.7%     24
+
+      only in a.csv  a  b  adds
+      fast           1  8     6
+
+      only in b.csv  a  b  adds
+      mid            4  4    24
+      """)
+  })
+}
+
 test "a target is a whole percentage from 1 to 100" with scenarios {
   with_tool(() => {
     command = "shortlist first -w delay=10,cost=10 --until"
