@@ -880,6 +880,17 @@ test "shortlist prints what the model does with a target" (seed: u32, until: Per
   expect_report(study, command, study.shortlist_report(2, have, until), input: study.csv(have))
 }
 
+test "the reports match the model when a limit leaves little or nothing" (seed: u32, until: Percent)
+    with scenarios {
+  var study = model.study(seed, 2, sheet_count: 3)
+  study.tighten(each(3, 5, 6))
+  have = study.sheets.remove(0)
+  expect_report(study, "compare", study.compare_report())
+
+  command = "shortlist --until {until} --have -"
+  expect_report(study, command, study.shortlist_report(99, have, until), input: study.csv(have))
+}
+
 test "shortlist does what the model does, whichever row is named first" (seed: u32, target: Percent)
     with scenarios {
   var study = model.study(seed, each(2..=4), sheet_count: each(2, 3))

@@ -85,6 +85,15 @@ fn draw_steps(edit rng: random.Rng, count: Int) -> List<Int> {
   steps
 }
 
+// Moves one measure's worst score by some steps, as a mistyped limit does, and leaves the scores.
+pub fn Study.tighten(edit self, steps: Int) {
+  edit scale = @scales[0]
+  scale.worst += if scale.is_maximized { steps * scale.step } else { -steps * scale.step }
+  for edit sheet in @sheets {
+    for edit design in sheet.designs { design.steps[0] -= steps }
+  }
+}
+
 pub fn Sheet.names(self) -> List<Text> { @designs.map(design => design.name) }
 
 pub fn Study.options(self) -> Text {
@@ -194,7 +203,12 @@ fn Study.with_batch(self, design: Design) -> Text {
 }
 
 fn is_at_least(part: Int, percent: Int, whole: Int) -> Bool {
-  whole == 0 or 100 * part / whole >= percent
+  whole > 0 and 100 * part / whole >= percent
+}
+
+fn Study.unacceptable_line(self) -> Text {
+  count = @sheets.flat_map(sheet => sheet.designs).count(design => not design.is_acceptable())
+  if count == 0 { "" } else { "unacceptable: {count}\n" }
 }
 
 // Returns a part of the message that refuses this name for --first, or none if it's accepted.
@@ -254,6 +268,7 @@ pub fn Study.shortlist_report(
 
   var report = "shortlist: {picks.size} of {designs.size.with_noun("result", "results")}\n"
   report.add("volume: {@volume(in_use + picks).with_commas()} of {total.with_commas()}\n")
+  report.add(@unacceptable_line())
   if have is not none {
     report.add("in use: {in_use.size} acceptable, {owned.size - in_use.size} unacceptable, ")
     report.add("covering {@volume(in_use).with_commas()}\n")
@@ -286,5 +301,6 @@ pub fn Study.compare_report(self) -> Text {
     offers.add(@listing("only in {sheet.name}", "adds", rows))
   }
 
-  unpadded("combined volume: {combined.with_commas()}\n\n{overview}{offers}")
+  summary = "combined volume: {combined.with_commas()}\n{@unacceptable_line()}"
+  unpadded("{summary}\n{overview}{offers}")
 }

@@ -129,6 +129,9 @@ pub fn summarize(
   claim result.covered.value() <= result.total.value()
   claim every pick in result.picks { 0 <= pick.covered.value() <= result.total.value() }
 
+  // Nobody is told that they've met their target while nothing is covered.
+  claim if result.is_reached { result.covered.value() > 0 }
+
   // Picking stops at the count or the target, whichever comes first.
   claim result.is_reached == reaches(result.covered.value(), percent, result.total.value())
   claim result.picks.size <= count and (result.picks.size == count or result.is_reached)
