@@ -21,8 +21,8 @@
 11. Batches with different names are never merged.
 12. Splitting a batch into several files, in order, never changes the picks' scores or any volume.
     Names go by the file, so any `--first` has to name the same row as before.
-13. A target only decides where the shortlist ends. It's called reached exactly when it is, and no
-    pick is made after that.
+13. A target only decides where the shortlist ends. It's called reached exactly when it is, which is
+    never while nothing is covered, and no pick is made after that.
 14. The result that `--first` names is the first pick, or else there's no report.
 15. `--first` never changes the total volume, or the count of results.
 16. If `--first` means the result that would be first anyway, nothing in the report changes.

@@ -35,11 +35,14 @@ other kept result covers, and `share` is that as a part of the total.
     batched         120      50     5  delay
 
 `shortlist` picks up to `-n` results (five by default), each time the one that adds the most volume.
-That's a greedy choice, so another set of the same size may cover more.
+That's a greedy choice, so another set of the same size may cover more. If any of the batches'
+results are unacceptable, a line says how many, here and in `compare`. It counts a repeated batch
+once, and leaves out the designs in use.
 
     $ tradeoffs shortlist examples/spring.csv --worst delay=100,memory=500,cost=40 -n 2
     shortlist: 2 of 6 results
     volume: 540,000 of 567,500
+    unacceptable: 1
 
     pick      delay  memory  cost     adds  covered  share
     balanced     40     200    20  360,000  360,000  63.4%
@@ -53,6 +56,7 @@ in `compare`.
         --worst delay=100,memory=500,cost=40 -n 3
     shortlist: 3 of 10 results
     volume: 606,500 of 625,250
+    unacceptable: 1
 
     pick      batch                delay  memory  cost     adds  covered  share
     tuned     examples/autumn.csv     35     180    20  416,000  416,000  66.5%
@@ -80,12 +84,13 @@ can be given only once, and so can `-`.
 
 `--until N` takes a whole percentage from 1 to 100, and stops as soon as at least that much of the
 total is covered. It goes by the exact volumes, and not the rounded share. The limit of five doesn't
-apply, but `-n` does if it's given, and may end the list with the target `not reached`. The exit
-code is still 0.
+apply, but `-n` does if it's given, and may end the list with the target `not reached`. No target
+is reached if the total volume is 0. The exit code is still 0.
 
     $ tradeoffs shortlist examples/spring.csv --worst delay=100,memory=500,cost=40 --until 98
     shortlist: 3 of 6 results
     volume: 560,000 of 567,500
+    unacceptable: 1
     target: 98% reached
 
     pick      delay  memory  cost     adds  covered  share
@@ -108,6 +113,7 @@ rows that were given it, such as `fast (line 2)` and `fast (line 3)`.
         --first cached -n 3
     shortlist: 3 of 6 results
     volume: 560,000 of 567,500
+    unacceptable: 1
 
     pick      delay  memory  cost     adds  covered  share
     cached       20     400    30   80,000   80,000  14.1%
@@ -126,6 +132,7 @@ the other batches. Those can overlap, so they needn't sum to `alone`.
 
     $ tradeoffs compare examples/spring.csv examples/autumn.csv --worst delay=100,memory=500,cost=40
     combined volume: 625,250
+    unacceptable: 1
 
     batch                results   volume  share   alone
     examples/spring.csv        6  567,500  90.8%  16,250

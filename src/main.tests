@@ -51,6 +51,7 @@ test "shortlist shows what each pick adds" with scenarios {
     expect run_command("shortlist first --worst delay=10,cost=10 -n 2") == printed("""
       shortlist: 2 of 5 results
       volume: 33 of 39
+      unacceptable: 1
 
       pick   delay  cost  adds  covered  share
       even       5     5    25       25  64.1%
@@ -64,6 +65,7 @@ test "compare lists what each batch offers alone" with scenarios {
     second = "design,cost,delay\nsame,5,5\nfaster,7,1\n"
     expect run_command("compare first - --worst delay=10,cost=10", second) == printed("""
       combined volume: 45
+      unacceptable: 1
 
       batch  results  volume  share  alone
       first        5      39  86.7%      8
@@ -101,6 +103,7 @@ test "a batch is compared with all of the others, and not just its neighbors" wi
     write_file("last", "design,delay,cost\nfaster,1,8\nsame,8,1\n")
     expect run_command("compare first middle last --worst delay=10,cost=10") == printed("""
       combined volume: 42
+      unacceptable: 1
 
       batch   results  volume  share  alone
       first         5      39  92.9%      9
@@ -144,6 +147,7 @@ test "a file that's named twice is one batch, and isn't its own rival" with scen
     files = "autumn.csv autumn.csv spring.csv"
     expect run_command("compare {files} --worst delay=100,memory=500,cost=40") == printed("""
       combined volume: 625,250
+      unacceptable: 1
 
       batch       results   volume  share   alone
       autumn.csv        4  609,000  97.4%  57,750
@@ -265,6 +269,7 @@ test "shortlist picks from several batches, and a tie goes to the earlier file" 
     expect run_command("shortlist {files} {options}") == printed("""
       shortlist: 3 of 10 results
       volume: 606,500 of 625,250
+      unacceptable: 1
 
       pick      batch       delay  memory  cost     adds  covered  share
       tuned     autumn.csv     35     180    20  416,000  416,000  66.5%
@@ -330,6 +335,7 @@ test "a design in use is replaced by the first pick that beats it" with scenario
     expect run_command("shortlist {files} --worst delay=10,cost=10 --have live.csv") == printed("""
       shortlist: 3 of 5 results
       volume: 49 of 49
+      unacceptable: 1
       in use: 3 acceptable, 1 unacceptable, covering 29
 
       pick  batch  delay  cost  adds  covered   share
@@ -349,6 +355,7 @@ test "another spelling of the file in use is a batch, which adds nothing" with s
     expect run_command("shortlist ./first --have first -w delay=10,cost=10") == printed("""
       shortlist: 0 of 5 results
       volume: 39 of 39
+      unacceptable: 1
       in use: 4 acceptable, 1 unacceptable, covering 39
       """)
   })
@@ -448,8 +455,6 @@ test "a target can be reached with no picks" with scenarios {
       in use: 1 acceptable, 0 unacceptable, covering 50
       target: 50% reached
       """)
-    expect run_command("shortlist a.csv --worst delay=0,cost=10 --until 100")
-      == printed("shortlist: 0 of 1 result\nvolume: 0 of 0\ntarget: 100% reached")
   })
 }
 
@@ -462,6 +467,10 @@ test "a target isn't reached if there's no volume" with scenarios {
       unacceptable: 2
       target: 90% not reached
       """)
+
+    write_file("t.csv", "name,a,b\nnew,0,0\n")
+    expect run_command("shortlist t.csv --worst a=0,b=10 --until 100")
+      == printed("shortlist: 0 of 1 result\nvolume: 0 of 0\ntarget: 100% not reached")
 
     // The count of unacceptable results leaves out the designs in use.
     write_file("t.csv", "name,a,b\nedge,10,5\n")
@@ -518,6 +527,7 @@ test "the named result is picked first, and the rest are chosen around it" with 
     expect run_command("{command} --first cached -n 3") == printed("""
       shortlist: 3 of 6 results
       volume: 560,000 of 567,500
+      unacceptable: 1
 
       pick      delay  memory  cost     adds  covered  share
       cached       20     400    30   80,000   80,000  14.1%
@@ -527,6 +537,7 @@ test "the named result is picked first, and the rest are chosen around it" with 
     expect run_command("{command} --first balanced -n 2") == printed("""
       shortlist: 2 of 6 results
       volume: 540,000 of 567,500
+      unacceptable: 1
 
       pick      delay  memory  cost     adds  covered  share
       balanced     40     200    20  360,000  360,000  63.4%

@@ -99,6 +99,7 @@ pub fn shortlist(
 
     """
 
+  summary.add(unacceptable_line(batches))
   if in_use is some(have) {
     counts = "{have.trials.size} acceptable, {have.rejects.size} unacceptable"
     summary.add("in use: {counts}, covering {grouped(already)}\n")
@@ -124,6 +125,20 @@ fn row_count(batches: [Batch]) -> Int {
   }
 
   count
+}
+
+// The shortlist and the comparison don't list these results, so they say how many there are.
+fn unacceptable_line(batches: [Batch]) -> Text {
+  spec rejected = batches.sum(batch => batch.rejects.size)
+  claim result
+    == if rejected == 0 { "" } else { "unacceptable: " + signed_decimal(rejected) + "\n" }
+
+  var count = 0
+  for batch in batches {
+    count = count.checked_add(batch.rejects.size) else panic("all of these rows fit in memory")
+  }
+
+  if count == 0 { "" } else { "unacceptable: {count}\n" }
 }
 
 fn pick_table(
@@ -205,7 +220,8 @@ pub fn compare(names: [Text], batches: [Batch], measures: Measures) -> Text {
     offers.push(offer_table(name, standing.offers, measures))
   }
 
-  paragraphs(["combined volume: {grouped(combined)}\n", overview.text()] + offers)
+  summary = "combined volume: {grouped(combined)}\n{unacceptable_line(batches)}"
+  paragraphs([summary, overview.text()] + offers)
 }
 
 fn offer_table(batch_name: Str, offers: [Offer], measures: Measures) -> Text {

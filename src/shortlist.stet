@@ -20,7 +20,7 @@ pub data Summary {
   already: Integer,        // the volume of the designs in use
   covered: Integer,        // with all the picks too
   total: Integer,          // with every result of the batches
-  is_reached: Bool,        // whether `covered` is at least the target
+  is_reached: Bool,        // whether `covered` is some volume, and at least the target
 }
 
 pub type Percent = Int where 1 <= it <= 100
@@ -28,12 +28,16 @@ pub type Percent = Int where 1 <= it <= 100
 // The share of the total at which picking stops.
 data Target { percent: Percent, total: Integer }
 
-spec fn reaches(covered: Int, percent: Int, total: Int) -> Bool { 100 * covered >= percent * total }
+// With no volume at all, there's nothing to reach.
+spec fn reaches(covered: Int, percent: Int, total: Int) -> Bool {
+  total > 0 and 100 * covered >= percent * total
+}
 
 fn Target.is_reached_by(self, covered: Integer) -> Bool {
   claim result == reaches(covered.value(), @percent, @total.value())
 
-  covered.mul_int(100).compare(@total.mul_int(@percent)) >= 0
+  @total.compare(Integer.from_int(0)) > 0
+    and covered.mul_int(100).compare(@total.mul_int(@percent)) >= 0
 }
 
 // `bound` is what the trial added when it was last measured. Later picks can only lower that.
@@ -127,14 +131,16 @@ pub fn summarize(
 
   // The picks never claim more than the files have.
   claim result.covered.value() <= result.total.value()
-  claim every pick in result.picks { 0 <= pick.covered.value() <= result.total.value() }
+  claim every pick in result.picks { 0 < pick.covered.value() <= result.total.value() }
 
   // Nobody is told that they've met their target while nothing is covered.
   claim if result.is_reached { result.covered.value() > 0 }
 
-  // Picking stops at the count or the target, whichever comes first.
+  // Picking stops at the count or the target, whichever comes first, unless nothing has any volume.
   claim result.is_reached == reaches(result.covered.value(), percent, result.total.value())
-  claim result.picks.size <= count and (result.picks.size == count or result.is_reached)
+  claim result.picks.size <= count
+  claim if result.total.value() == 0 { result.picks.is_empty() }
+  claim result.picks.size == count or result.is_reached or result.total.value() == 0
   claim are_needed(result.picks, in_use, percent, result.total.value())
 
   spec winners = result.picks.map(pick => pick.trial)

@@ -49,7 +49,7 @@ test "a target only decides where the list ends" (
   all = picks_from(trials, count, in_use)
   needed = (percent * count_cells(in_use + trials)).ceil_div(100)
   covers = [count_cells(in_use)] + all.map(pick => pick.covered.to_int() else never)
-  enough = covers.find_where(covered => covered >= needed)
+  enough = covers.find_where(covered => covered > 0 and covered >= needed)
 
   summary = summarize([Batch { trials, rejects: [] }], in_use, count, percent)
   expect summary.picks == all[..enough else all.size]
