@@ -1,6 +1,7 @@
 #!/usr/bin/env python3
 """Runs each command on logs of repeated trials, which have 100,000 rows but few different points."""
 import os
+import random
 import subprocess
 
 ROWS = 100_000
@@ -48,4 +49,54 @@ def check_ten_points():
     assert lines[2:] == ["log 100000 55 100.0% 0", "copy 100000 55 100.0% 0"]
 
 
+def draw_front(measures, count, total):
+    """Returns different points that all add up to `total`, so that none of them beats another."""
+    points = set()
+    while len(points) < count:
+        cuts = sorted(random.sample(range(1, total), measures - 1))
+        points.add(tuple(high - low for low, high in zip([0] + cuts, cuts + [total])))
+    return sorted(points)
+
+
+def draw_log(front, order):
+    """Repeats most of the points, among as many rows that they beat, and has the rest just once."""
+    repeated = random.sample(front, len(front) * 3 // 4)
+    best = front + repeated + random.choices(repeated, k=ROWS // 2 - len(front) - len(repeated))
+    log = best + [tuple(x + random.randrange(1, 999) for x in point) for point in best]
+    order(log)
+    return log
+
+
+def check_drawn(measures, count, order):
+    """Repeats cost little more than reading and listing them does, wherever they are in a file."""
+    limits = ",".join(f"{name}=2000000" for name in "abcd"[:measures])
+    for name, total in ("ours", 10**6), ("theirs", 10**6 + 1000):
+        log = draw_log(draw_front(measures, count, total), order)
+        save(f"{name}.log", log)
+        save(f"{name}.copy", log)
+        once = list(dict.fromkeys(point for point in log if sum(point) == total))
+        save(f"{name}.once", once)
+        save(f"{name}.once.copy", once)
+
+    save("plain", [(at,) * measures for at in range(ROWS)])
+    _, listing_seconds = run(limits, "volume plain")
+    for command in [
+        "volume ours.{0}",
+        "shortlist ours.{0} theirs.{0} --until 100",
+        "shortlist ours.{0} --have theirs.{0} -n 50",
+        "shortlist ours.{0} --have ours.{1}",
+        "compare ours.{0} theirs.{0}",
+        "compare ours.{0} ours.{1}",
+    ]:
+        few, few_seconds = run(limits, command.format("once", "once.copy"))
+        many, seconds = run(limits, command.format("log", "copy"))
+        totals = [[line for line in lines[:2] if "volume:" in line] for lines in (few, many)]
+        assert totals[0] == totals[1] != [], command
+        assert seconds < 10 * listing_seconds + 3 * few_seconds + 1, (command, count, seconds)
+
+
 check_ten_points()
+random.seed(1)
+for measures, count in (2, 4), (3, 40), (4, 400):
+    for order in random.shuffle, list.sort, lambda log: log.sort(reverse=True):
+        check_drawn(measures, count, order)
