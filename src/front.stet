@@ -4,9 +4,10 @@ part proofs/front
 import big { Integer }
 import parallel
 import ./batches { Batch, Trial, boxes_of, is_batch_of }
-import ./boxes { max_axes }
+import ./boxes { Box, max_axes }
 import ./cells
 import ./measures { Measures }
+import ./ties
 import ./volume
 
 pub spec fn is_beaten(trial: Trial, trials: [Trial]) -> Bool {
@@ -35,30 +36,47 @@ pub fn unbeaten(trials: [Trial]) -> List<Trial> {
   // A trial that was kept twice would seem to contribute nothing.
   claim every trial in result { result.count_of(trial) == trials.count_of(trial) }
 
-  var kept = List<Trial>()
-  for at, trial in trials {
-    invariant kept == front_of(trials[..at])
-    invariant every each in kept { trials[..at].has(each) and not is_beaten(each, trials[..at]) }
-    invariant every each in trials[..at] { kept.has(each) or is_beaten(each, kept) }
-    invariant every each in kept { kept.count_of(each) == trials[..at].count_of(each) }
+  boxes = unbeaten_boxes(trials)
+  best = Set.of(boxes)
+  proof boxes_mark_the_front(boxes, trials)
+  proof filter_same(trials, trial => best.has(trial.box), trial => not is_beaten(trial, trials))
+  trials.filter(trial => best.has(trial.box))
+}
 
-    proof front_grows(trials[..at], trial)
-    prove trials[..at + 1] == trials[..at] + [trial]
-    if kept.any(other => other.box.beats(trial.box)) { continue }
-    kept.retain(other => not trial.box.beats(other.box))
-    kept.push(trial)
+spec fn are_unbeaten_boxes(best: [Box], trials: [Trial]) -> Bool {
+  (every box in best {
+    any trial in trials { trial.box == box }
+  })
+    and (every box in best {
+      every trial in trials { not trial.box.beats(box) }
+    })
+    and every trial in trials {
+      any box in best { box.contains(trial.box) }
+    }
+}
+
+// Tied trials give just one box, so they don't lengthen the search.
+fn unbeaten_boxes(trials: [Trial]) -> List<Box> {
+  claim are_unbeaten_boxes(result, trials)
+
+  var best = List<Box>()
+  for at, trial in trials {
+    invariant are_unbeaten_boxes(best, trials[..at])
+
+    if best.any(box => box.contains(trial.box)) { continue }
+    best.retain(box => not trial.box.contains(box))
+    best.push(trial.box)
   }
 
-  kept
+  best
 }
 
 pub fn total_volume(trials: [Trial]) -> Integer {
   claim result.value() == cells_of(trials)
 
-  kept = unbeaten(trials)
-  proof matching_covers_as_much(kept, trials)
-  proof matching_covers_as_much(trials, kept)
-  volume.union(boxes_of(kept))
+  best = unbeaten_boxes(trials)
+  proof cells.same_cover(best, trials.map(trial => trial.box), max_axes)
+  volume.union(best)
 }
 
 // These two are about rows of scores, and not trials, since a new row can change the others' names.
@@ -126,8 +144,10 @@ pub fn summarize(trials: [Trial]) -> Summary {
   kept = unbeaten(trials)
   uniques = unique_volumes(kept)
   proof front_beats_the_rest(trials, kept)
+  proof matching_covers_as_much(kept, trials)
+  proof matching_covers_as_much(trials, kept)
   Summary {
-    total: total_volume(trials),
+    total: total_volume(kept),
     kept: List.filled_by(kept.size, at => Kept { trial: kept[at], unique: uniques[at] }),
     beaten: beaten_by(kept, trials),
   }
@@ -137,9 +157,10 @@ pub fn beaten_by(kept: [Trial], trials: [Trial]) -> List<Beaten> {
   claim result.map(each => each.trial) == trials.filter(trial => is_beaten(trial, kept))
   claim every each in result { has_first_winner(each, kept) }
 
+  firsts = ties.firsts(kept)
   var beaten = List<Beaten>()
   for trial in trials {
-    if kept.find_where(other => other.box.beats(trial.box)) is some(winner) {
+    if firsts.first_where(at => kept[at].box.beats(trial.box)) is some(winner) {
       beaten.push(Beaten { trial, winner })
     }
   }
@@ -155,12 +176,17 @@ pub fn unique_volumes(trials: [Trial]) -> List<Integer> {
     unique.value() == cells_of(trials) - cells_of(trials.without(at))
   }
 
+  boxes = boxes_of(trials)
+  counts = ties.counts(boxes)
+  different = counts.keys()
   prove every at in 0..trials.size {
-    unique_cells(trials, at) == cells_of(trials) - cells_of(trials.without(at))
+    unique_cells(boxes[at], boxes, different) == cells_of(trials) - cells_of(trials.without(at))
   } by {
-    unique_is_lost(trials, at)
+    unique_is_lost(trials, boxes, different, at)
   }
 
-  boxes = boxes_of(trials)
-  parallel.filled_by(boxes.size, at => volume.added(boxes[at], boxes[..at] + boxes[at + 1..]))
+  parallel.filled_by(boxes.size, at => {
+    if counts.get(boxes[at]) != 1 { return Integer.from_int(0) }
+    volume.added(boxes[at], different.filter(other => other != boxes[at]))
+  })
 }

@@ -24,54 +24,41 @@ proof fn more_rows_cover_as_much(
   matching_covers_as_much(before.trials, after.trials)
 }
 
-spec fn unique_cells(trials: [Trial], at: Int) -> Int {
-  require 0 <= at < trials.size
-
-  boxes = trials.map(trial => trial.box)
-  cells.gain(boxes[at], boxes[..at] + boxes[at + 1..], max_axes)
+spec fn unique_cells(box: Box, boxes: [Box], different: [Box]) -> Int {
+  if boxes.count_of(box) != 1 { return 0 }
+  cells.gain(box, different.filter(other => other != box), max_axes)
 }
 
-proof fn unique_is_lost(trials: [Trial], at: Int) {
-  require 0 <= at < trials.size
-  claim unique_cells(trials, at) == cells_of(trials) - cells_of(trials.without(at))
+proof fn unique_is_lost(trials: [Trial], boxes: [Box], different: [Box], at: Int) {
+  require 0 <= at < trials.size, boxes == trials.map(trial => trial.box)
+  require every box: Box { different.has(box) == boxes.has(box) }
+  claim unique_cells(boxes[at], boxes, different) == cells_of(trials) - cells_of(trials.without(at))
 
-  boxes = trials.map(trial => trial.box)
+  box = boxes[at]
   others = boxes[..at] + boxes[at + 1..]
   prove others == trials.without(at).map(trial => trial.box)
-  cells.same_cover(others + [boxes[at]], boxes, max_axes)
-}
-
-// What one more trial does to the front.
-proof fn front_grows(trials: [Trial], next: Trial) {
-  claim front_of(trials + [next])
-    == if is_beaten(next, trials) {
-      front_of(trials)
-    } else {
-      front_of(trials).filter(trial => not next.box.beats(trial.box)) + [next]
-    }
-
-  all = trials + [next]
-  filter_join(trials, [next], trial => not is_beaten(trial, all))
-  filter_same(
-    trials,
-    trial => not is_beaten(trial, all),
-    trial => not is_beaten(trial, trials) and not next.box.beats(trial.box),
-  )
-  filter_twice(
-    trials,
-    trial => not is_beaten(trial, trials),
-    trial => not next.box.beats(trial.box),
-  )
-
-  // Whatever `next` beats was already beaten, by the trial that beats `next`.
-  if is_beaten(next, trials) {
-    filter_all(front_of(trials), trial => not next.box.beats(trial.box))
+  prove boxes == boxes[..at] + [box] + boxes[at + 1..]
+  prove boxes.count_of(box) == others.count_of(box) + 1
+  if others.has(box) {
+    cells.same_cover(others, boxes, max_axes)
+  } else {
+    rest = different.filter(other => other != box)
+    prove every other: Box { rest.has(other) == others.has(other) }
+    cells.same_cover(rest, others, max_axes)
+    cells.same_cover(rest + [box], boxes, max_axes)
   }
 }
 
-proof fn filter_twice(trials: [Trial], first: fn(Trial) -> Bool, second: fn(Trial) -> Bool) {
-  claim trials.filter(first).filter(second)
-    == trials.filter(trial => first(trial) and second(trial))
+proof fn boxes_mark_the_front(best: [Box], trials: [Trial]) {
+  require are_unbeaten_boxes(best, trials)
+  claim every trial in trials { best.has(trial.box) == not is_beaten(trial, trials) }
+  claim every trial in trials {
+    front_of(trials).has(trial) or is_beaten(trial, front_of(trials))
+  }
+
+  prove every box in best {
+    any trial in front_of(trials) { trial.box == box }
+  }
 }
 
 proof fn front_beats_the_rest(trials: [Trial], kept: [Trial]) {
