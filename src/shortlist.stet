@@ -9,6 +9,7 @@ import ./front {
   Beaten, cells_of, front_of, has_first_winner, is_beaten, is_matched, matching_covers_as_much,
 }
 import ./measures { Measures, is_acceptable, scores_beat }
+import ./ties { stand_for, without_ties }
 import ./volume
 
 // `covered` is the volume of this pick together with those before it and the designs in use.
@@ -147,16 +148,20 @@ pub fn summarize(
   claim result.replaced.map(each => each.trial) == in_use.filter(trial => is_beaten(trial, winners))
   claim every each in result.replaced { has_first_winner(each, winners) }
 
-  // A beaten result covers nothing of its own, and would only slow each measurement.
-  kept = unbeaten_in(batches)
-  base = front.unbeaten(in_use)
+  // A result that's beaten, or tied with an earlier one, would only slow each measurement.
+  all_kept = unbeaten_in(batches)
+  kept = without_ties(all_kept)
+  base = without_ties(front.unbeaten(in_use))
+  proof ties_match_as_much(kept, all_kept, trials_in(batches))
+  proof ties_match_as_much(base, front_of(in_use), in_use)
   already = volume.union(boxes_of(base))
   target = Target { percent, total: volume.union(boxes_of(base + kept)) }
   picks = choose(kept, base, already, count, target, first)
   covered = covered_by(picks, already)
   proof only_the_best_in_use_matter(picks, kept, base, in_use, first)
-  proof best_of_the_front_is_best(picks, kept, trials_in(batches), in_use, first)
-  proof picks_are_new(picks, kept, in_use, first)
+  proof later_ties_never_win(picks, kept, all_kept, in_use, first)
+  proof best_of_the_front_is_best(picks, all_kept, trials_in(batches), in_use, first)
+  proof picks_are_new(picks, all_kept, in_use, first)
   proof fronts_cover_as_much(base, in_use, kept, trials_in(batches))
   proof picks_cover_no_more(picks, kept, base)
   Summary {

@@ -31,6 +31,27 @@ pub fn firsts(trials: [Trial]) -> List<Size> {
   positions
 }
 
+// Each of `few` is one of `trials`, and every trial before it is tied with an earlier one of `few`.
+pub spec fn stand_for(few: [Trial], trials: [Trial]) -> Bool {
+  (every trial in trials {
+    any each in few { each.box == trial.box }
+  })
+    and every place, each in few {
+      any at, trial in trials {
+        trial == each and every earlier in 0..at {
+          any before in 0..place { few[before].box == trials[earlier].box }
+        }
+      }
+    }
+}
+
+// Keeps the first trial with each box.
+pub fn without_ties(trials: [Trial]) -> List<Trial> {
+  claim stand_for(result, trials)
+
+  firsts(trials).map(at => trials[at])
+}
+
 // Counts how often each box comes.
 pub fn counts(boxes: [Box]) -> Map<Box, Int> {
   claim every box: Box { result.has(box) == boxes.has(box) }

@@ -37,6 +37,33 @@ spec fn is_front(kept: [Trial], trials: [Trial]) -> Bool {
     and every trial in trials { is_matched(trial, kept) }
 }
 
+proof fn ties_match_as_much(few: [Trial], kept: [Trial], trials: [Trial]) {
+  require stand_for(few, kept), is_front(kept, trials)
+  claim is_front(few, trials)
+}
+
+proof fn later_ties_never_win(
+  picks: [Pick],
+  few: [Trial],
+  kept: [Trial],
+  in_use: [Trial],
+  first: Trial?,
+) {
+  require stand_for(few, kept), is_greedy(picks, few, in_use, first)
+  claim is_greedy(picks, kept, in_use, first)
+
+  prove every at, pick in picks {
+    is_next(pick, cover(in_use, picks[..at]), kept, if at == 0 { first } else { none })
+  } by {
+    if at > 0 or first is none { first_tie_wins(pick, cover(in_use, picks[..at]), few, kept) }
+  }
+}
+
+proof fn first_tie_wins(pick: Pick, chosen: [Box], few: [Trial], kept: [Trial]) {
+  require stand_for(few, kept), is_best(pick, chosen, few), wins_ties(pick.trial, chosen, few)
+  claim is_best(pick, chosen, kept) and wins_ties(pick.trial, chosen, kept)
+}
+
 proof fn same_start(base: [Trial], in_use: [Trial], picks: [Pick]) {
   require is_front(base, in_use)
   claim cells_in(base, picks) == cells_in(in_use, picks)
@@ -98,6 +125,10 @@ proof fn picks_are_new(picks: [Pick], kept: [Trial], in_use: [Trial], first: Tri
   require is_greedy(picks, kept, in_use, first)
   require if first is some(trial) { kept.has(trial) and gain(trial, cover(in_use, [])) > 0 }
   claim every pick in picks { kept.has(pick.trial) and pick.adds.value() > 0 }
+  claim every at, pick in picks { pick.covered.value() > 0 } by {
+    prove cover(in_use, picks[..at + 1]) == cover(in_use, picks[..at]) + [pick.trial.box]
+  }
+
   claim every at, pick in picks { not is_matched(pick.trial, in_use) } by {
     spec chosen = cover(in_use, picks[..at])
     if is_matched(pick.trial, in_use) { cells.grows(chosen + [pick.trial.box], chosen, max_axes) }
@@ -117,7 +148,7 @@ proof fn fronts_cover_as_much(base: [Trial], in_use: [Trial], kept: [Trial], tri
 
 // They cover just as much once nothing is left to gain.
 proof fn picks_cover_no_more(picks: [Pick], trials: [Trial], in_use: [Trial]) {
-  require every pick in picks { trials.has(pick.trial) }
+  require every pick in picks { is_matched(pick.trial, trials) }
   claim cells_in(in_use, picks) <= cells_of(in_use + trials)
   claim every at in 0..picks.size { cells_in(in_use, picks[..at + 1]) <= cells_in(in_use, picks) }
   claim if is_exhausted(trials, cover(in_use, picks)) {
