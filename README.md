@@ -157,7 +157,8 @@ of a pipe goes away, as with `| head`.
 
 A thousand unbeaten results on four measures usually take under a second, however many files they
 come in. The slowest batches of that size that we could devise took about ten seconds on four cores,
-or twenty with as many designs in use.
+or twenty with as many designs in use. Repeats cost little: a log of 100,000 trials at ten different
+points takes well under a second, and one at a thousand points takes a few seconds.
 
 ## What's proved, and what's tested
 The rules below are proved for every batch. "Volume" means the number of unit cells that lie in at
@@ -239,4 +240,5 @@ Each row of one or two batches is also tried as `--first`.
 Names and line numbers are checked on generated files with empty lines and cells that span lines.
 Fixed examples check the padding, and test/large.py checks batches of hundreds against a formula and
 a second algorithm. It also checks that `compare` and `shortlist` stay quick when the results come
-in hundreds of files.
+in hundreds of files. test/ties.py checks that all three commands stay quick on drawn logs of
+100,000 rows that repeat a few points.

@@ -4,9 +4,10 @@ part proofs/comparison
 import big { Integer }
 import parallel
 import ./batches { Batch, Trial, boxes_of, pooled, trials_in }
-import ./boxes { max_axes }
+import ./boxes { Box, max_axes }
 import ./cells
 import ./front { cells_of, front_of, is_beaten, is_matched, matching_covers_as_much }
+import ./ties { stand_for, without_ties }
 import ./volume
 
 // `adds` is what the trial, by itself, would add to the other batches.
@@ -62,8 +63,8 @@ fn standings_of(batches: [Batch]) -> List<Standing> {
     is_standing(each, batches[at].trials, trials_in(batches.without(at)))
   }
 
-  // A beaten rival makes no difference, so each batch drops its own just once, before it's pooled.
-  fronts = batches.map(batch => without_beaten(batch))
+  // A beaten or tied rival makes no difference, so each batch drops its own before it's pooled.
+  fronts = batches.map(batch => as_rival(batch))
   var standings = List<Standing>()
   for at, batch in batches {
     found = standing(batch.trials, rivals_of(fronts, at))
@@ -80,10 +81,10 @@ fn standings_of(batches: [Batch]) -> List<Standing> {
   standings
 }
 
-fn without_beaten(batch: Batch) -> Batch {
+fn as_rival(batch: Batch) -> Batch {
   claim match_each_other(result.trials, batch.trials)
 
-  Batch { trials: front.unbeaten(batch.trials), rejects: [] }
+  Batch { trials: without_ties(front.unbeaten(batch.trials)), rejects: [] }
 }
 
 // Returns the trials of every batch but the one at `ours`.
@@ -104,8 +105,8 @@ fn standing(ours: [Trial], rivals: [Trial]) -> Standing {
   claim is_standing(result, ours, rivals)
 
   offers = offered_alone(ours, rivals)
-  offered = offers.map(offer => offer.trial)
-  proof offers_cover_the_rest(offers, ours, rivals)
+  offered = without_ties(offers.map(offer => offer.trial))
+  proof offers_cover_the_rest(offers, offered, ours, rivals)
   Standing {
     volume: front.total_volume(ours),
     alone: volume.added_together(boxes_of(offered), boxes_of(rivals)),
@@ -153,5 +154,15 @@ fn offered_alone(ours: [Trial], rivals: [Trial]) -> List<Offer> {
     cells.gain(trial.box, rival_boxes, max_axes) == cells_of(rivals + [trial]) - cells_of(rivals)
   }
 
-  parallel.map(unmatched, trial => Offer { trial, adds: volume.added(trial.box, rival_boxes) })
+  gains = gains_of(boxes_of(unmatched), rival_boxes)
+  unmatched.map(trial => Offer { trial, adds: gains.get(trial.box) else never })
+}
+
+// Returns what each box, by itself, adds to the rivals. A box that repeats is measured once.
+fn gains_of(boxes: [Box], rivals: [Box]) -> Map<Box, Integer> {
+  claim every box in boxes {
+    result.get(box) is some(adds) and adds.value() == cells.gain(box, rivals, max_axes)
+  }
+
+  Map.of_pairs(parallel.map(Set.of(boxes).keys(), box => (box, volume.added(box, rivals))))
 }

@@ -50,14 +50,13 @@ proof fn only_the_best_rivals_matter(
 }
 
 // Whatever a batch doesn't offer is matched by one of its offers, or by a rival.
-proof fn offers_cover_the_rest(offers: [Offer], ours: [Trial], rivals: [Trial]) {
-  require are_the_offers(offers, ours, rivals)
+proof fn offers_cover_the_rest(offers: [Offer], offered: [Trial], ours: [Trial], rivals: [Trial]) {
+  require are_the_offers(offers, ours, rivals), stand_for(offered, offers.map(offer => offer.trial))
   require match_each_other(front_of(ours), ours)
-
-  spec offered = offers.map(offer => offer.trial)
   claim cells_of(rivals + offered) == cells_of(rivals + ours)
 
   prove every trial in front_of(ours) { is_matched(trial, rivals + offered) }
+
   same_volume(rivals + offered, rivals + ours)
 }
 
