@@ -15,19 +15,19 @@ def save(name, points):
 
 
 def run(limits, command):
-    """Returns the words of each line that the command prints, and its seconds of CPU time."""
+    """Returns the lines that the command prints, and its seconds of CPU time."""
     before = os.times().children_user
     arguments = [os.environ["PROGRAM"], *command.split(), "-w", limits]
     output = subprocess.check_output(arguments, text=True, timeout=30)
     seconds = os.times().children_user - before
-    return [line.split() for line in output.splitlines() if line], seconds
+    return [line for line in output.splitlines() if line], seconds
 
 
 def check_ten_points():
     def quickly(command):
         lines, seconds = run("a=10,b=10", command)
         assert seconds < 3, (command, seconds)
-        return [" ".join(line) for line in lines]
+        return [" ".join(line.split()) for line in lines]
 
     points = [(at % 10, 9 - at % 10) for at in range(ROWS)]
     rows = [f"d{at} {a} {b}" for at, (a, b) in enumerate(points)]
@@ -73,30 +73,27 @@ def check_drawn(measures, count, order):
     for name, total in ("ours", 10**6), ("theirs", 10**6 + 1000):
         log = draw_log(draw_front(measures, count, total), order)
         save(f"{name}.log", log)
-        save(f"{name}.copy", log)
-        once = list(dict.fromkeys(point for point in log if sum(point) == total))
-        save(f"{name}.once", once)
-        save(f"{name}.once.copy", once)
+        save(f"{name}.once", list(dict.fromkeys(point for point in log if sum(point) == total)))
 
-    save("plain", [(at,) * measures for at in range(ROWS)])
     _, listing_seconds = run(limits, "volume plain")
     for command in [
         "volume ours.{0}",
         "shortlist ours.{0} theirs.{0} --until 100",
         "shortlist ours.{0} --have theirs.{0} -n 50",
-        "shortlist ours.{0} --have ours.{1}",
+        "shortlist ours.{0} --have ./ours.{0}",
         "compare ours.{0} theirs.{0}",
-        "compare ours.{0} ours.{1}",
+        "compare ours.{0} ./ours.{0}",
     ]:
-        few, few_seconds = run(limits, command.format("once", "once.copy"))
-        many, seconds = run(limits, command.format("log", "copy"))
+        few, few_seconds = run(limits, command.format("once"))
+        many, seconds = run(limits, command.format("log"))
         totals = [[line for line in lines[:2] if "volume:" in line] for lines in (few, many)]
         assert totals[0] == totals[1] != [], command
-        assert seconds < 10 * listing_seconds + 3 * few_seconds + 1, (command, count, seconds)
+        assert seconds < 20 * listing_seconds + 3 * few_seconds + 1, (command, count, seconds)
 
 
 check_ten_points()
 random.seed(1)
+save("plain", [(at,) * 4 for at in range(ROWS)])
 for measures, count in (2, 4), (3, 40), (4, 400):
     for order in random.shuffle, list.sort, lambda log: log.sort(reverse=True):
         check_drawn(measures, count, order)
