@@ -733,6 +733,21 @@ test "only shortlist takes its options" with scenarios {
   })
 }
 
+test "a long list's count has no comma" with scenarios {
+  with_tool(() => {
+    rows = List.filled_by(1000, at => "d{at},{at % 10},{9 - at % 10}\n")
+    write_file("log.csv", "name,a,b\n{rows.join("")}")
+    expect run_command("shortlist log.csv --worst a=10,b=10 -n 2") == printed("""
+      shortlist: 2 of 1000 results
+      volume: 39 of 55
+
+      pick  a  b  adds  covered  share
+      d4    4  5    30       30  54.5%
+      d7    7  2     9       39  70.9%
+      """)
+  })
+}
+
 test "results have different names after an empty line" with scenarios {
   with_tool(() => {
     input = "design,delay,cost\n\nx,2,8\nx,5,5\nx (line 4),8,1\n"
