@@ -748,6 +748,24 @@ test "a long list's count has no comma" with scenarios {
   })
 }
 
+test "every count is written in plain digits, however large" with scenarios {
+  with_tool(() => {
+    write_file("log", "a,b\n" + "1,1\n2,2\n101,1\n".repeat(1000))
+    (command, counts): (Text, List<Text>) = each(
+      ("volume log", ["1000 kept, 1000 beaten, 1000 unacceptable"]),
+      ("compare log ./log", ["unacceptable: 2000", "\nlog 3000 9,801"]),
+      (
+        "shortlist log --have ./log",
+        ["0 of 3000 results", "unacceptable: 1000", "2000 acceptable, 1000 unacceptable"],
+      ),
+    )
+
+    report = model.unpadded(run_command("{command} -w a=100,b=100").stdout)
+    expect report.contains("volume: 9,801")
+    for count in counts { expect report.contains(count) }
+  })
+}
+
 test "results have different names after an empty line" with scenarios {
   with_tool(() => {
     input = "design,delay,cost\n\nx,2,8\nx,5,5\nx (line 4),8,1\n"

@@ -266,7 +266,8 @@ pub fn Study.shortlist_report(
     if not winners.is_empty() { replaced.push(@row(design, @with_batch(winners[0]))) }
   }
 
-  var report = "shortlist: {picks.size} of {designs.size.with_noun("result", "results")}\n"
+  noun = if designs.size == 1 { "result" } else { "results" }
+  var report = "shortlist: {picks.size} of {designs.size} {noun}\n"
   report.add("volume: {@volume(in_use + picks).with_commas()} of {total.with_commas()}\n")
   report.add(@unacceptable_line())
   if have is not none {
