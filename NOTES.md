@@ -68,5 +68,6 @@
 - A message names the line of the file that's at fault, counting empty lines and those inside quoted
   cells. A row that spans lines goes by its first, in messages and in names, except that a misplaced
   quote or CR is reported on its own line.
+- Volumes have commas between their thousands, and counts have none.
 - Shares are rounded to 0.1%, but show as `<0.1%` or `>99.9%` rather than round to nothing or
   everything. A share of no volume is `-`.

@@ -93,8 +93,9 @@ pub fn shortlist(
     picking.summarize(batches, built, count, until else 100, first)
   if first is not none and picks.is_empty() { fail Refusal.target_reached }
 
+  rows = row_count(batches)
   var summary = """
-    shortlist: {picks.size} of {row_count(batches).with_noun("result", "results")}
+    shortlist: {picks.size} of {rows} {if rows == 1 { "result" } else { "results" }}
     volume: {grouped(covered)} of {grouped(total)}
 
     """
