@@ -1,10 +1,7 @@
 # Notes
 
 ## Open questions
-- Should `--first` be able to force a result that's beaten, or that adds no volume? SPEC.md and
-  rules 5 and 6 keep those off the shortlist, so for now it's refused, with exit code 1.
-- Should `--first` be picked when the designs in use already reach the target of `--until`? Rule 13
-  allows no pick then, and a report without it would hide that, so for now it's refused too.
+None.
 
 ## Rules that must always hold
 1. The volume is exact, however large, and space that several results cover is counted once.
@@ -49,6 +46,7 @@
   `--have` are left out. An empty batch counts, and a result keeps the name that it has in its file.
 - The `in use:` line counts every row of `--have`, beaten or not, and is there even if it has none.
   Any acceptable one can be `replaced`, even if it has no volume or another design in use beats it.
+  An unacceptable one never is.
 - `--have` is matched with the files by its name as typed, so `./live.csv` stays a batch beside
   `--have live.csv`. It's read after the batches, and only the first bad file is reported.
 - A second `--have` or `--first` is refused even if it has the same value. If `-n` or `--until` is

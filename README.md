@@ -120,8 +120,9 @@ rows that were given it, such as `fast (line 2)` and `fast (line 3)`.
     lean         70     100    10  330,000  410,000  72.2%
     balanced     40     200    20  150,000  560,000  98.7%
 
-There's no report, and a message says why, if no batch has that name, if the result is unacceptable,
-is beaten or would add no volume, or if the designs in use already reach the target of `--until`.
+There's also no report, and a message says why, if no batch has the name, if the result is
+unacceptable, is beaten or would add no volume, or if the designs in use already reach the target of
+`--until`.
 
     $ tradeoffs shortlist examples/spring.csv --worst delay=100,memory=500,cost=40 --first naive
     tradeoffs: can't put naive first: it's beaten by balanced in examples/spring.csv
@@ -160,6 +161,12 @@ come in. The slowest batches of that size that we could devise took about ten se
 or twenty with as many designs in use. Repeats cost little: a log of 100,000 trials at ten different
 points takes well under a second, and one at a thousand points takes a few seconds.
 
+## Limits
+- `--have` takes one file, so with `--have live*.csv` the wildcard's other files become batches.
+- `--until` may list more designs than the fewest possible, since the choice is greedy.
+- A quoted cell can span lines, so two ditto marks (`"`) in a column can hide rows.
+- A file that's cut inside its last score is measured as it stands.
+
 ## What's proved, and what's tested
 The rules below are proved for every batch. "Volume" means the number of unit cells that lie in at
 least one box, as src/cells.stet defines it. The proofs cover the calculations. Handing them the
@@ -190,13 +197,15 @@ The shortlist:
 - Each pick adds some volume to the designs in use and the earlier picks. Unless `--first` named it,
   no other result would add more, and a tie goes to the earliest unbeaten result, by file and then
   by row.
-- The list is never longer than was asked. It's shorter only if it has reached its target or, with
-  no target, covers the whole volume.
-- A target is called reached exactly when it is, and no pick is made after that. It only cuts the
-  list short, and leaves the total as it is.
-- With `--first`, the list starts with a result of that name from the earliest batch that has the
-  name, or else there's no report. The total volume and the count of results don't change. Whether
-  two names match is only tested.
+- The list is never longer than was asked. It's shorter only if it has reached its target or
+  covers the whole volume, which may be 0.
+- A target is called reached exactly when some volume is covered, and at least that share of the
+  total. No pick is made after that. A target only cuts the list short, and leaves the total as it
+  is.
+- With `--first`, the list starts with a result that's shown under that name in the earliest batch
+  that has the name, or else there's no report. The total volume and the count of results don't
+  change. Whether two names match is only tested, and so is recording the names that a file gave to
+  rows that are shown under others.
 - If `--first` finds the result that would be first anyway, no pick, volume or replaced design
   changes, nor whether the target is reached. But if an earlier batch has a result of the same name,
   `--first` finds that one instead, and the report can change.
@@ -212,6 +221,8 @@ Several batches:
   two.
 - `compare` sets each batch against all of the others. The tradeoffs that a batch offers alone are
   exactly its kept results that no other batch matches or beats, once each and in order.
+- The `unacceptable:` line adds up the batches' unacceptable results, and is empty if there are
+  none. That it's put in the reports is only tested.
 
 It's also proved that parsing a batch and making a report always come to an end, and that no index,
 lookup or requirement in this program's own code can fail. That doesn't say how long a run takes, or
@@ -223,8 +234,8 @@ These are only tested:
 - Reading the options, including the default of five picks and the refusals.
 - That the calculations get the right files, designs in use, measures, count, target and name, and
   that each batch name goes with its own file's results.
-- That `--first` matches a name just as the tables show it, that it's refused only for the reasons
-  under Commands, and which reason is given.
+- That `--first` matches just the names that look alike, that it's refused only for the reasons
+  under Commands, which reason is given, and which names are offered.
 - That naming a batch again leaves the whole report of `compare` or `shortlist` the same.
 - Reading a file as UTF-8, which message an invalid file gets, and the line that it names.
 - The names that results are given, and that no two in a batch look the same.
@@ -236,7 +247,8 @@ The tests run all three commands on generated batches, and compare all that they
 padding, with a model that lists every cell (src/model.tests). Those have up to 12 rows and two to
 four measures, any of which may be maximized. `compare` gets two to four of them and `shortlist` one
 to four, with awkward file names that may repeat, and with or without designs in use and a target.
-Each row of one or two batches is also tried as `--first`.
+Each row of one or two batches is also tried as `--first`, and src/named.tests tries it on generated
+files whose names repeat or look alike.
 Names and line numbers are checked on generated files with empty lines and cells that span lines.
 Fixed examples check the padding, and test/large.py checks batches of hundreds against a formula and
 a second algorithm. It also checks that `compare` and `shortlist` stay quick when the results come
