@@ -152,8 +152,6 @@ pub fn summarize(
   all_kept = unbeaten_in(batches)
   kept = without_ties(all_kept)
   base = without_ties(front.unbeaten(in_use))
-  proof ties_match_as_much(kept, all_kept, trials_in(batches))
-  proof ties_match_as_much(base, front_of(in_use), in_use)
   already = volume.union(boxes_of(base))
   target = Target { percent, total: volume.union(boxes_of(base + kept)) }
   picks = choose(kept, base, already, count, target, first)

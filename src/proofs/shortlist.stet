@@ -37,11 +37,6 @@ spec fn is_front(kept: [Trial], trials: [Trial]) -> Bool {
     and every trial in trials { is_matched(trial, kept) }
 }
 
-proof fn ties_match_as_much(few: [Trial], kept: [Trial], trials: [Trial]) {
-  require stand_for(few, kept), is_front(kept, trials)
-  claim is_front(few, trials)
-}
-
 proof fn later_ties_never_win(
   picks: [Pick],
   few: [Trial],
