@@ -1,5 +1,5 @@
 #!/usr/bin/env python3
-"""Runs each command on logs of repeated trials, which have 100,000 rows but few different points."""
+"""Runs each command on logs of repeated trials, with 100,000 rows but few different points."""
 import os
 import random
 import subprocess
@@ -43,7 +43,8 @@ def check_ten_points():
     assert lines[3:] == ["d4 4 5 30 30 54.5%", "d7 7 2 9 39 70.9%"]
 
     lines = quickly("shortlist log --have copy")
-    assert lines[1:] == ["volume: 55 of 55", "in use: 100000 acceptable, 0 unacceptable, covering 55"]
+    assert lines[1] == "volume: 55 of 55"
+    assert lines[2:] == ["in use: 100000 acceptable, 0 unacceptable, covering 55"]
 
     lines = quickly("compare log copy")
     assert lines[2:] == ["log 100000 55 100.0% 0", "copy 100000 55 100.0% 0"]
