@@ -1,47 +1,37 @@
 # Notes
 
-## Open questions
-None.
-
 ## Rules that must always hold
 1. The volume is exact, however large, and space that several results cover is counted once.
-2. Adding a result never lowers the total.
-3. Adding a duplicate never changes the total.
-4. An acceptable result is discarded only if another beats it, and discarding loses no volume.
-5. No result of any file that's given, including the designs in use, beats a pick on the shortlist.
-6. Each pick adds some volume to the designs in use and the earlier picks. Unless `--first` named
+2. Adding a result never lowers the total, and adding a duplicate never changes it.
+3. An acceptable result is discarded only if another beats it, and discarding loses no volume.
+4. No result of any file that's given, including the designs in use, beats a pick on the shortlist.
+5. Each pick adds some volume to the designs in use and the earlier picks. Unless `--first` named
    it, it adds at least as much as any other result would have.
-7. A batch is credited with a tradeoff of its own only if no other batch matches or beats it.
-8. Each row of a batch is counted exactly once, as kept, beaten or unacceptable.
-9. No two results of a batch are shown under the same name.
-10. Naming a batch again never changes what `compare` or `shortlist` reports.
-11. Batches with different names are never merged.
-12. Splitting a batch into several files, in order, never changes the picks' scores or any volume.
+6. A batch is credited with a tradeoff of its own only if no other batch matches or beats it.
+7. Each row of a batch is counted exactly once, as kept, beaten or unacceptable.
+8. No two results of a batch are shown under the same name.
+9. Each different name of a file is one batch. So naming a batch again never changes what `compare`
+   or `shortlist` reports, and batches with different names are never merged.
+10. Splitting a batch into several files, in order, never changes the picks' scores or any volume.
     Names go by the file, so any `--first` has to name the same row as before.
-13. A target only decides where the shortlist ends. It's called reached exactly when it is, which is
+11. A target only decides where the shortlist ends. It's called reached exactly when it is, which is
     never while nothing is covered, and no pick is made after that.
-14. The result that `--first` names is the first pick, or else there's no report.
-15. `--first` never changes the total volume, or the count of results.
-16. If `--first` means the result that would be first anyway, nothing in the report changes.
-17. `--first` never passes over a file that has the name, in favor of a later one.
+12. `--first` only decides how the shortlist starts. The result that it names, in the earliest file
+    that has the name, is the first pick, or else there's no report. The total volume and the count
+    of results never change, and nothing does if that result would be first anyway.
 
 ## Other rules
-- A result is beaten if another is no worse on any measure, and better on at least one.
-- `unique` is measured among the kept results only. So deleting a row can cost less than its
-  `unique` volume, if a result that it had beaten takes its place.
-- A kept result on the worst point's edge that no other batch matches or beats is listed as its
-  batch's own, and adds 0.
+- Deleting a row can cost less than its `unique` volume, if a result that it had beaten takes its
+  place.
 - A result that's worse than the worst acceptable point on any measure is left out of every volume,
   and isn't an error. `volume` lists it as unacceptable.
 - A score that equals the worst is acceptable, but its box has no volume, so it's never shortlisted.
+  `compare` may still list such a result as its batch's own, adding 0.
 - Results with the same scores are all kept, and each has a unique volume of 0. At most one of them
   is shortlisted.
 - A batch is shown under its whole name, as typed, except that a table shows a control character or
   a byte that isn't UTF-8 as a replacement mark.
-- Tables follow the order of the file, apart from the shortlist, where a tie goes to the earlier
-  file, and then the earlier row. A table with no rows is left out.
-- The `by` column names the first kept result that beats that row, or under `replaced` the first
-  pick.
+- Tables follow the order of the file, apart from the picks. A table with no rows is left out.
 - The shortlist has `batch` columns only if two or more batches remain, once repeats and the file of
   `--have` are left out. An empty batch counts, and a result keeps the name that it has in its file.
 - The `in use:` line counts every row of `--have`, beaten or not, and is there even if it has none.
@@ -67,5 +57,5 @@ None.
   cells. A row that spans lines goes by its first, in messages and in names, except that a misplaced
   quote or CR is reported on its own line.
 - Volumes have commas between their thousands, and counts have none.
-- Shares are rounded to 0.1%, but show as `<0.1%` or `>99.9%` rather than round to nothing or
-  everything. A share of no volume is `-`.
+- A share that would round to nothing or everything shows as `<0.1%` or `>99.9%`. A share of no
+  volume is `-`.
