@@ -3,7 +3,7 @@ import server/scenarios { CommandResult, run_command, start_command, write_file 
 import ./model { Sheet, Study }
 
 // From a worst point of 10 and 10, the first three are boxes of 8 by 2, 5 by 5 and 2 by 9.
-const first = """
+const pilot = """
   design,delay,cost
   fast,2,8
   even,5,5
@@ -12,8 +12,30 @@ const first = """
   slow,11,0
   """
 
+const autumn = """
+  design,delay,memory,cost
+  tuned,35,180,20
+  lean,70,100,10
+  mirrored,25,450,35
+  streamed,85,40,15
+  """
+
+const spring = """
+  design,delay,memory,cost
+  cached,20,400,30
+  balanced,40,200,20
+  lean,70,100,10
+  sharded,30,250,35
+  naive,80,300,25
+  batched,120,50,5
+  """
+
+const quick_batch = "design,delay,cost\nfast,2,8\neven,5,5\n"
+const cheap_batch = "design,delay,cost\ncheap,8,1\nsame,5,5\n"
+
+// Each scene starts with the file pilot.csv.
 fn with_tool(scene: fn()) {
-  scenarios.run(main, autostart: false, files: [("first", first)], scene)
+  scenarios.run(main, autostart: false, files: [("pilot.csv", pilot)], scene)
 }
 
 fn printed(lines: Str) -> CommandResult { CommandResult { stdout: "{lines}\n" } }
@@ -28,7 +50,7 @@ fn not_first(name: Str, reason: Str) -> CommandResult {
 
 test "volume accounts for every result" with scenarios {
   with_tool(() => {
-    expect run_command("volume first --worst delay=10,cost=10") == printed("""
+    expect run_command("volume pilot.csv --worst delay=10,cost=10") == printed("""
       volume: 39
       results: 3 kept, 1 beaten, 1 unacceptable
 
@@ -48,7 +70,7 @@ test "volume accounts for every result" with scenarios {
 
 test "shortlist shows what each pick adds" with scenarios {
   with_tool(() => {
-    expect run_command("shortlist first --worst delay=10,cost=10 -n 2") == printed("""
+    expect run_command("shortlist pilot.csv --worst delay=10,cost=10 -n 2") == printed("""
       shortlist: 2 of 5 results
       volume: 33 of 39
       unacceptable: 1
@@ -63,16 +85,16 @@ test "shortlist shows what each pick adds" with scenarios {
 test "compare lists what each batch offers alone" with scenarios {
   with_tool(() => {
     second = "design,cost,delay\nsame,5,5\nfaster,7,1\n"
-    expect run_command("compare first - --worst delay=10,cost=10", second) == printed("""
+    expect run_command("compare pilot.csv - --worst delay=10,cost=10", second) == printed("""
       combined volume: 45
       unacceptable: 1
 
-      batch  results  volume  share  alone
-      first        5      39  86.7%      8
-      -            2      37  82.2%      6
+      batch      results  volume  share  alone
+      pilot.csv        5      39  86.7%      8
+      -                2      37  82.2%      6
 
-      only in first  delay  cost  adds
-      cheap              8     1     8
+      only in pilot.csv  delay  cost  adds
+      cheap                  8     1     8
 
       only in -  delay  cost  adds
       faster         1     7     6
@@ -101,17 +123,17 @@ test "a batch is compared with all of the others, and not just its neighbors" wi
   with_tool(() => {
     write_file("middle", "design,delay,cost\nquick,0,9\n")
     write_file("last", "design,delay,cost\nfaster,1,8\nsame,8,1\n")
-    expect run_command("compare first middle last --worst delay=10,cost=10") == printed("""
+    expect run_command("compare pilot.csv middle last --worst delay=10,cost=10") == printed("""
       combined volume: 42
       unacceptable: 1
 
-      batch   results  volume  share  alone
-      first         5      39  92.9%      9
-      middle        1      10  23.8%      1
-      last          2      32  76.2%      1
+      batch      results  volume  share  alone
+      pilot.csv        5      39  92.9%      9
+      middle           1      10  23.8%      1
+      last             2      32  76.2%      1
 
-      only in first  delay  cost  adds
-      even               5     5     9
+      only in pilot.csv  delay  cost  adds
+      even                   5     5     9
 
       only in middle  delay  cost  adds
       quick               0     9     1
@@ -121,24 +143,6 @@ test "a batch is compared with all of the others, and not just its neighbors" wi
       """)
   })
 }
-
-const autumn = """
-  design,delay,memory,cost
-  tuned,35,180,20
-  lean,70,100,10
-  mirrored,25,450,35
-  streamed,85,40,15
-  """
-
-const spring = """
-  design,delay,memory,cost
-  cached,20,400,30
-  balanced,40,200,20
-  lean,70,100,10
-  sharded,30,250,35
-  naive,80,300,25
-  batched,120,50,5
-  """
 
 test "a file that's named twice is one batch, and isn't its own rival" with scenarios {
   with_tool(() => {
@@ -163,9 +167,6 @@ test "a file that's named twice is one batch, and isn't its own rival" with scen
       """)
   })
 }
-
-const quick_batch = "design,delay,cost\nfast,2,8\neven,5,5\n"
-const cheap_batch = "design,delay,cost\ncheap,8,1\nsame,5,5\n"
 
 test "a batch keeps the place where it was first named" with scenarios {
   with_tool(() => {
@@ -216,7 +217,7 @@ test "repeats don't make up two batches, and standard input can't be repeated" w
         == refused(2, "FILES: must name at least two batches (see --help)")
     }
 
-    for files in ["- - -", "- a.csv -", "a.csv - first -"] {
+    for files in ["- - -", "- a.csv -", "a.csv - pilot.csv -"] {
       expect run_command("compare {files} --worst delay=10,cost=10", cheap_batch)
         == refused(2, "FILES: can name standard input only once (see --help)")
     }
@@ -300,7 +301,7 @@ test "shortlist needs a batch, and can't read standard input twice" with scenari
   with_tool(() => {
     expect run_command("shortlist -w delay=10,cost=10")
       == refused(2, "shortlist needs at least one batch to pick from (see --help)")
-    expect run_command("shortlist {each("- -", "- first -")} -w delay=10,cost=10", first)
+    expect run_command("shortlist {each("- -", "- pilot.csv -")} -w delay=10,cost=10", pilot)
       == refused(2, "standard input can be named only once (see --help)")
   })
 }
@@ -352,7 +353,7 @@ test "a design in use is replaced by the first pick that beats it" with scenario
 
 test "another spelling of the file in use is a batch, which adds nothing" with scenarios {
   with_tool(() => {
-    expect run_command("shortlist ./first --have first -w delay=10,cost=10") == printed("""
+    expect run_command("shortlist ./pilot.csv --have pilot.csv -w delay=10,cost=10") == printed("""
       shortlist: 0 of 5 results
       volume: 39 of 39
       unacceptable: 1
@@ -370,25 +371,25 @@ test "--have takes one file, which can't be the only batch" with scenarios {
         == refused(2, "shortlist needs at least one batch to pick from (see --help)")
     }
 
-    for files in ["-", "first -"] {
-      expect run_command("shortlist {files} {worst} --have -", first)
+    for files in ["-", "pilot.csv -"] {
+      expect run_command("shortlist {files} {worst} --have -", pilot)
         == refused(2, "standard input can be named only once (see --help)")
     }
 
     for earlier in ["--have live.csv", "--have=other", "--have -"] {
-      expect run_command("shortlist {earlier} first {worst} --have live.csv")
+      expect run_command("shortlist {earlier} pilot.csv {worst} --have live.csv")
         == refused(2, "--have can be given only once (see --help)")
     }
 
     // After --, this is just a file's name.
-    write_file("--have", first)
+    write_file("--have", pilot)
     expect run_command("shortlist {worst} --have live.csv -- --have").exit_code == 0
   })
 }
 
 test "a bad file of designs in use exits with 1, and is named" with scenarios {
   with_tool(() => {
-    command = "shortlist first --have live -w delay=10,cost=10"
+    command = "shortlist pilot.csv --have live -w delay=10,cost=10"
     expect run_command(command) == refused(1, `"live": no such file or folder`)
     write_file("live", "delay\n")
     expect run_command(command) == refused(1, "live: the header has no column named cost")
@@ -507,7 +508,7 @@ test "compare counts the unacceptable results, and a repeated batch's once" with
 
 test "a target is a whole percentage from 1 to 100" with scenarios {
   with_tool(() => {
-    command = "shortlist first -w delay=10,cost=10 --until"
+    command = "shortlist pilot.csv -w delay=10,cost=10 --until"
     for target in ["0", "101", "-5"] {
       expect run_command("{command} {target}")
         == refused(2, "--until must be 1 to 100 (see --help)")
@@ -726,7 +727,7 @@ test "the help shows several files, --have, --until and --first" with scenarios 
 
 test "only shortlist takes its options" with scenarios {
   with_tool(() => {
-    command = each("volume first", "compare first -")
+    command = each("volume pilot.csv", "compare pilot.csv -")
     option = each("--have", "--until", "--first")
     expect run_command("{command} {option} 50 -w delay=10,cost=10")
       == refused(2, "unknown option {option} (see --help)")
@@ -812,8 +813,8 @@ test "an empty batch has no volume" with scenarios {
 test "bad input exits with 1, and says where it is" with scenarios {
   with_tool(() => {
     expect run_command("volume x -w a=1,b=1") == refused(1, `"x": no such file or folder`)
-    expect run_command("volume first -w a=1,b=1")
-      == refused(1, "first: the header has no column named a")
+    expect run_command("volume pilot.csv -w a=1,b=1")
+      == refused(1, "pilot.csv: the header has no column named a")
     expect run_command("volume - -w a=1,b=1", "a,b\n1,2.5\n")
       == refused(1, "-: line 2: b must be a 64-bit whole number, but is 2.5")
     expect run_command("volume - -w a=1,b=1", "a,b\n1\n")
@@ -833,8 +834,13 @@ test "a message counts empty lines, and the lines of a quoted cell" with scenari
 test "one bad batch refuses the whole run" with scenarios {
   with_tool(() => {
     write_file("bad", "delay,cost\n1,2\n3,\n")
-    write_file("other", first)
-    files = each("bad first other", "first bad other", "first other bad", "first first bad bad")
+    write_file("other", pilot)
+    files = each(
+      "bad pilot.csv other",
+      "pilot.csv bad other",
+      "pilot.csv other bad",
+      "pilot.csv pilot.csv bad bad",
+    )
     expect run_command("{each("compare", "shortlist")} {files} -w delay=10,cost=10")
       == refused(1, `bad: line 3: cost must be a 64-bit whole number, but is ""`)
   })
@@ -842,18 +848,18 @@ test "one bad batch refuses the whole run" with scenarios {
 
 test "a bad command line exits with 2" with scenarios {
   with_tool(() => {
-    expect run_command("volume first")
+    expect run_command("volume pilot.csv")
       == refused(2, "--worst needs two to four measures, but has 0 (see --help)")
-    expect run_command("volume first -w delay=10,cost") == refused(
+    expect run_command("volume pilot.csv -w delay=10,cost") == refused(
       2,
       "--worst needs NAME=N, where N is a 64-bit whole number, but has cost (see --help)",
     )
-    expect run_command("volume first -w cost=10 -w cost=9")
+    expect run_command("volume pilot.csv -w cost=10 -w cost=9")
       == refused(2, "--worst names cost twice (see --help)")
-    expect run_command("volume first -w delay=10,cost=10 --maximize Cost")
+    expect run_command("volume pilot.csv -w delay=10,cost=10 --maximize Cost")
       == refused(2, "--maximize names Cost, which isn't in --worst (see --help)")
-    expect run_command("shortlist first -w delay=10,cost=10 -n 0").exit_code == 2
-    expect run_command("compare first -w delay=10,cost=10")
+    expect run_command("shortlist pilot.csv -w delay=10,cost=10 -n 0").exit_code == 2
+    expect run_command("compare pilot.csv -w delay=10,cost=10")
       == refused(2, "FILES: must name at least two batches (see --help)")
     expect run_command("compare - - -w delay=10,cost=10")
       == refused(2, "FILES: can name standard input only once (see --help)")
@@ -863,14 +869,14 @@ test "a bad command line exits with 2" with scenarios {
 
 test "a reader that goes away ends the tool with 141" with scenarios {
   with_tool(() => {
-    process = start_command("volume first -w delay=10,cost=10")
+    process = start_command("volume pilot.csv -w delay=10,cost=10")
     process.close_output()
     expect process.wait_for_exit(1m) == 141
   })
 }
 
 test "damaged input is either refused or measured" (position: u16, new_byte: u8?) {
-  var input = copy first.bytes
+  var input = copy pilot.bytes
   index = Int(position) % input.size
   if new_byte is some(byte) { input[index] = byte } else { input.truncate(index) }
 
