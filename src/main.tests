@@ -209,15 +209,15 @@ test "a copy of a file, or another spelling of its name, is a rival" with scenar
   })
 }
 
-test "repeats don't make up two batches, and standard input can't be repeated" with scenarios {
+test "compare needs two different batches, and can't read standard input twice" with scenarios {
   with_tool(() => {
     write_file("a.csv", quick_batch)
-    for files in ["", "-", "a.csv a.csv", "a.csv a.csv a.csv"] {
+    for files in ["", "-", "a.csv", "a.csv a.csv", "a.csv a.csv a.csv"] {
       expect run_command("compare {files} --worst delay=10,cost=10")
         == refused(2, "FILES: must name at least two batches (see --help)")
     }
 
-    for files in ["- - -", "- a.csv -", "a.csv - pilot.csv -"] {
+    for files in ["- -", "- - -", "- a.csv -", "a.csv - pilot.csv -"] {
       expect run_command("compare {files} --worst delay=10,cost=10", cheap_batch)
         == refused(2, "FILES: can name standard input only once (see --help)")
     }
@@ -859,10 +859,6 @@ test "a bad command line exits with 2" with scenarios {
     expect run_command("volume pilot.csv -w delay=10,cost=10 --maximize Cost")
       == refused(2, "--maximize names Cost, which isn't in --worst (see --help)")
     expect run_command("shortlist pilot.csv -w delay=10,cost=10 -n 0").exit_code == 2
-    expect run_command("compare pilot.csv -w delay=10,cost=10")
-      == refused(2, "FILES: must name at least two batches (see --help)")
-    expect run_command("compare - - -w delay=10,cost=10")
-      == refused(2, "FILES: can name standard input only once (see --help)")
     expect run_command("--help").stdout.contains("usage")
   })
 }
@@ -885,14 +881,30 @@ test "damaged input is either refused or measured" (position: u16, new_byte: u8?
   expect report.volume(batch, chosen).starts_with("volume: ")
 }
 
-// Runs a command on all of a study's batches, and compares all that it prints with the model.
-fn expect_report(study: Study, command: Str, expected: Str, input: Str = "") {
+// Starts a scene in which each of the study's batches is a file.
+fn with_study(study: Study, scene: fn()) {
   with_tool(() => {
     for sheet in study.sheets { write_file(sheet.name, study.csv(sheet)) }
-    files = study.sheets.map(sheet => "'{sheet.name}'").join(" ")
-    run = run_command("{command} {files} {study.options()}", input)
-    expect CommandResult { ..run, stdout: model.unpadded(run.stdout) }
-      == CommandResult { stdout: expected }
+    scene()
+  })
+}
+
+// Puts the study's files and measures after a command.
+fn command_line(study: Study, command: Str) -> Text {
+  files = study.sheets.map(sheet => "'{sheet.name}'").join(" ")
+  "{command} {files} {study.options()}"
+}
+
+// Compares all that a run printed, apart from padding, with the model's report.
+fn expect_printed(run: CommandResult, expected: Str) {
+  expect CommandResult { ..run, stdout: model.unpadded(run.stdout) }
+    == CommandResult { stdout: expected }
+}
+
+// The three steps above, for a test that runs just one command on a study.
+fn expect_report(study: Study, command: Str, expected: Str, input: Str = "") {
+  with_study(study, () => {
+    expect_printed(run_command(command_line(study, command), input), expected)
   })
 }
 
@@ -948,18 +960,15 @@ test "shortlist does what the model does, whichever row is named first" (seed: u
   (options, count, have, until): (Text, Int, Sheet?, Int?) =
     each(("", 5, none, none), ("-n 3 --have live --until {target}", 3, live, target))
 
-  with_tool(() => {
+  with_study(study, () => {
     write_file("live", study.csv(live))
-    for sheet in study.sheets { write_file(sheet.name, study.csv(sheet)) }
-    files = study.sheets.map(sheet => "'{sheet.name}'").join(" ")
     for name in live.names().first_items(1) + study.sheets.flat_map(sheet => sheet.names()) {
-      run = run_command("shortlist {files} {study.options()} {options} --first {name}")
+      run = run_command("{command_line(study, "shortlist")} {options} --first {name}")
       if study.refusal(name, have, until) is some(reason) {
         expect run.exit_code == 1 and run.stdout == ""
         expect run.stderr.contains(" {name} first: ") and run.stderr.contains(reason)
       } else {
-        expect CommandResult { ..run, stdout: model.unpadded(run.stdout) }
-          == CommandResult { stdout: study.shortlist_report(count, have, until, name) }
+        expect_printed(run, study.shortlist_report(count, have, until, name))
       }
     }
   })
@@ -970,11 +979,9 @@ test "naming the first pick changes nothing in the report" (seed: u32, target: P
   var study = model.study(seed, each(2..=4), sheet_count: 3)
   live = study.sheets.remove(0)
   options = each("", "--have live --until {target}")
-  with_tool(() => {
+  with_study(study, () => {
     write_file("live", study.csv(live))
-    for sheet in study.sheets { write_file(sheet.name, study.csv(sheet)) }
-    files = study.sheets.map(sheet => "'{sheet.name}'").join(" ")
-    command = "shortlist {files} {study.options()} {options}"
+    command = "{command_line(study, "shortlist")} {options}"
     free = run_command(command)
     (_, some(picks)) = free.stdout.cut_text("share\n") else return
     expect run_command("{command} --first {picks.cut(' ').0}") == free
@@ -992,23 +999,19 @@ type Mentions = List<Mention> where it.size <= 8
 
 test "naming a file again never changes a report" (seed: u32, mentions: Mentions) with scenarios {
   all = model.study(seed, 2, sheet_count: 4)
-  var named = Study { scales: all.scales, sheets: [] }
-  for at in mentions { named.sheets.push_unique(all.sheets[at]) }
+  typed = Study { scales: all.scales, sheets: mentions.map(at => all.sheets[at]) }
+  var once_each = Study { scales: all.scales, sheets: [] }
+  for sheet in typed.sheets { once_each.sheets.push_unique(sheet) }
 
-  with_tool(() => {
-    for sheet in all.sheets { write_file(sheet.name, all.csv(sheet)) }
-    files = mentions.map(at => "'{all.sheets[at].name}'").join(" ")
-    run = run_command("compare {files} {all.options()}")
-    if named.sheets.size < 2 {
+  with_study(all, () => {
+    run = run_command(command_line(typed, "compare"))
+    if once_each.sheets.size < 2 {
       expect run == refused(2, "FILES: must name at least two batches (see --help)")
     } else {
-      expect CommandResult { ..run, stdout: model.unpadded(run.stdout) }
-        == CommandResult { stdout: named.compare_report() }
+      expect_printed(run, once_each.compare_report())
     }
 
-    if named.sheets.is_empty() { return }
-    picked = run_command("shortlist {files} {all.options()}")
-    expect CommandResult { ..picked, stdout: model.unpadded(picked.stdout) }
-      == CommandResult { stdout: named.shortlist_report(5) }
+    if once_each.sheets.is_empty() { return }
+    expect_printed(run_command(command_line(typed, "shortlist")), once_each.shortlist_report(5))
   })
 }
