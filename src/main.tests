@@ -1,4 +1,5 @@
-// These tests run the real main on a simulated machine.
+// Runs the real main on a simulated machine. This file has the shared fixtures, and the tests of
+// what the commands have in common. Each command's own tests are in src/scenes/.
 import server/scenarios { CommandResult, run_command, start_command, write_file }
 import ./model
 
@@ -44,26 +45,6 @@ pub fn refused(exit_code: u8, message: Str) -> CommandResult {
   CommandResult { exit_code, stderr: "tradeoffs: {message}\n" }
 }
 
-test "volume accounts for every result" with scenarios {
-  with_tool(() => {
-    expect run_command("volume pilot.csv --worst delay=10,cost=10") == printed("""
-      volume: 39
-      results: 3 kept, 1 beaten, 1 unacceptable
-
-      kept   delay  cost  unique  share
-      fast       2     8       6  15.4%
-      even       5     5       9  23.1%
-      cheap      8     1       8  20.5%
-
-      beaten  delay  cost  by
-      dull        5     7  even
-
-      unacceptable  delay  cost  on
-      slow             11     0  delay
-      """)
-  })
-}
-
 test "the help shows several files, --have, --until and --first" with scenarios {
   with_tool(() => {
     help = run_command(each("--help", "shortlist --help")).stdout
@@ -96,40 +77,6 @@ test "every count is written in plain digits, however large" with scenarios {
     report = model.unpadded(run_command("{command} -w a=100,b=100").stdout)
     expect report.contains("volume: 9,801")
     for count in counts { expect report.contains(count) }
-  })
-}
-
-test "results have different names after an empty line" with scenarios {
-  with_tool(() => {
-    input = "design,delay,cost\n\nx,2,8\nx,5,5\nx (line 4),8,1\n"
-    expect run_command("volume - --worst delay=10,cost=10", input) == printed("""
-      volume: 39
-      results: 3 kept, 0 beaten, 0 unacceptable
-
-      kept                 delay  cost  unique  share
-      x (line 3)               2     8       6  15.4%
-      x (line 4)               5     5       9  23.1%
-      x (line 4) (line 5)      8     1       8  20.5%
-      """)
-  })
-}
-
-test "a measure can be maximized" with scenarios {
-  with_tool(() => {
-    input = "name,rate,cost\na,9,4\nb,8,4\nc,1,11\n"
-    expect run_command("volume - -w rate=2 -w cost=10 --maximize rate", input) == printed("""
-      volume: 42
-      results: 1 kept, 1 beaten, 1 unacceptable
-
-      kept  rate  cost  unique   share
-      a        9     4      42  100.0%
-
-      beaten  rate  cost  by
-      b          8     4  a
-
-      unacceptable  rate  cost  on
-      c                1    11  rate, cost
-      """)
   })
 }
 
