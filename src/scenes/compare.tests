@@ -185,3 +185,28 @@ test "a batch goes by its whole name, in the report and in messages" with scenar
     expect run_command(command) == refused(1, "{name}: the text isn't UTF-8")
   })
 }
+
+test "ties and flat boxes are offered, and an empty batch is listed" with scenarios {
+  with_tool(() => {
+    write_file("x.csv", "name,a,b\nfast,1,7\ntwin,1,7\nflat,0,10\ndull,6,6\n")
+    write_file("empty.csv", "name,a,b\n")
+    write_file("y.csv", "name,a,b\nmid,4,4\nsame,4,4\n")
+    expect run_command("compare x.csv empty.csv y.csv --worst a=10,b=10") == printed("""
+      combined volume: 45
+
+      batch      results  volume  share  alone
+      x.csv            4      31  68.9%      9
+      empty.csv        0       0   0.0%      0
+      y.csv            2      36  80.0%     14
+
+      only in x.csv  a   b  adds
+      fast           1   7     9
+      twin           1   7     9
+      flat           0  10     0
+
+      only in y.csv  a  b  adds
+      mid            4  4    14
+      same           4  4    14
+      """)
+  })
+}

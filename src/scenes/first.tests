@@ -202,3 +202,44 @@ test "--first can be given only once" with scenarios {
       == refused(2, "--first can be given only once (see --help)")
   })
 }
+
+test "--first takes a line number if the first column is a measure" with scenarios {
+  with_tool(() => {
+    write_file("t.csv", "\u{feff}b,note,a\r\n4,ok,4\r\n8,\"slow, but small\",-2\r\n4,again,4\r\n")
+    expect run_command("shortlist t.csv --worst a=10,b=10 --first 'line 3'") == printed("""
+      shortlist: 2 of 3 results
+      volume: 48 of 48
+
+      pick     a  b  adds  covered   share
+      line 3  -2  8    24       24   50.0%
+      line 2   4  4    24       48  100.0%
+      """)
+  })
+}
+
+test "a refusal names the first of the results that beat it, in any file" with scenarios {
+  with_tool(() => {
+    write_file("x.csv", "name,a,b\nfast,1,7\ntwin,1,7\nflat,0,10\ndull,6,6\n")
+    write_file("y.csv", "name,a,b\nmid,4,4\nsame,4,4\n")
+    expect run_command("shortlist x.csv y.csv --worst a=10,b=10 --first dull")
+      == not_first("dull", "it's beaten by mid in y.csv")
+  })
+}
+
+test "a refusal names the design in use that matches the result" with scenarios {
+  with_tool(() => {
+    write_file("y.csv", "name,a,b\nmid,4,4\nsame,4,4\n")
+    write_file("live.csv", "name,a,b\nspare,1,9\nbuilt,4,4\n")
+    command = "shortlist y.csv --worst a=10,b=10 --have live.csv --first same"
+    expect run_command(command) == not_first("same", "it adds nothing to built, which is in use")
+  })
+}
+
+test "a reached target is the reason, even if the result would add the rest" with scenarios {
+  with_tool(() => {
+    write_file("new.csv", "name,a,b\nnew,0,0\n")
+    write_file("live.csv", "name,a,b\nold,5,0\n")
+    command = "shortlist new.csv --worst a=10,b=10 --have live.csv --until 50 --first new"
+    expect run_command(command) == not_first("new", "the designs in use already reach the target")
+  })
+}

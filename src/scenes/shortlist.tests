@@ -286,3 +286,25 @@ test "a target is a whole percentage from 1 to 100" with scenarios {
     }
   })
 }
+
+test "tied, beaten and flat designs in use can all be replaced" with scenarios {
+  with_tool(() => {
+    write_file("new.csv", "name,a,b\nmid,4,4\ntwin,4,4\nquick,1,6\n")
+    write_file("live.csv", "name,a,b\nold,5,7\nold,5,7\nworse,6,8\nflat,10,6\n")
+    expect run_command("shortlist new.csv --worst a=10,b=10 --have live.csv") == printed("""
+      shortlist: 2 of 3 results
+      volume: 48 of 48
+      in use: 4 acceptable, 0 unacceptable, covering 15
+
+      pick   a  b  adds  covered   share
+      mid    4  4    21       36   75.0%
+      quick  1  6    12       48  100.0%
+
+      replaced       a  b  by
+      old (line 2)   5  7  mid
+      old (line 3)   5  7  mid
+      worse          6  8  mid
+      flat          10  6  mid
+      """)
+  })
+}

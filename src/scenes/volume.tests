@@ -1,5 +1,5 @@
 // Worked examples of the volume command.
-import server/scenarios { run_command }
+import server/scenarios { run_command, write_file }
 import /src/main { printed, with_tool }
 
 test "volume accounts for every result" with scenarios {
@@ -52,6 +52,57 @@ test "a measure can be maximized" with scenarios {
 
       unacceptable  rate  cost  on
       c                1    11  rate, cost
+      """)
+  })
+}
+
+test "ties and flat boxes are kept, and have no unique volume" with scenarios {
+  with_tool(() => {
+    write_file(
+      "t.csv",
+      """
+        design,rate,cost
+        dull,5,6
+        twin,6,4
+        fast,9,7
+        again,6,4
+        edge,2,0
+        poor,1,11
+        dear,12,13
+
+        """,
+    )
+    expect run_command("volume t.csv --worst rate=2,cost=10 --maximize rate") == printed("""
+      volume: 33
+      results: 4 kept, 1 beaten, 2 unacceptable
+
+      kept   rate  cost  unique  share
+      twin      6     4       0   0.0%
+      fast      9     7       9  27.3%
+      again     6     4       0   0.0%
+      edge      2     0       0   0.0%
+
+      beaten  rate  cost  by
+      dull       5     6  twin
+
+      unacceptable  rate  cost  on
+      poor             1    11  rate, cost
+      dear            12    13  cost
+      """)
+  })
+}
+
+test "a volume can be past 64 bits, and a share is never rounded away" with scenarios {
+  with_tool(() => {
+    input = "name,a,b,c,d\nwide,0,0,0,1\nthin,999999,999999,999999,0\n"
+    command = "volume - --worst a=1000000,b=1000000,c=1000000,d=1000000"
+    expect run_command(command, input) == printed("""
+      volume: 999,999,000,000,000,000,000,001
+      results: 2 kept, 0 beaten, 0 unacceptable
+
+      kept       a       b       c  d                           unique   share
+      wide       0       0       0  1  999,998,999,999,999,999,000,001  >99.9%
+      thin  999999  999999  999999  0                                1   <0.1%
       """)
   })
 }
