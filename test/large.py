@@ -1,24 +1,21 @@
 #!/usr/bin/env python3
-"""Runs each command on hundreds of unbeaten results, whose volumes need over 200 bits."""
+"""Checks the answers and the speed of each command on hundreds of unbeaten results.
+
+Their volumes need over 200 bits.
+"""
 import itertools
 import math
-import os
 import random
-import subprocess
+
+from program import run, save
+
+WORST = 2 * 10**18
 
 
-def save(name, points):
-    with open(name, "w") as file:
-        file.write("name,a,b,c,d\n")
-        for at, point in enumerate(points):
-            file.write(f"design{at},{','.join(map(str, point))}\n")
-
-
-def run(worst, *arguments):
-    """Returns the words of each line that the command prints, without commas."""
-    limits = ",".join(f"{name}={worst}" for name in "abcd")
-    output = subprocess.check_output([os.environ["PROGRAM"], *arguments, "-w", limits], text=True)
-    return [line.split() for line in output.replace(",", "").splitlines() if line]
+def words_of(command, worst=WORST):
+    """Returns the words of each line that the command prints, without commas, and its time."""
+    lines, seconds = run(command, [worst] * 4)
+    return [line.replace(",", "").split() for line in lines], seconds
 
 
 def designs(lines):
@@ -44,19 +41,20 @@ def check_lattice():
     save("lattice", [[step * n for n in cell] for cell in cells])
     total = str((17**4 - math.comb(19, 4)) * step**4)
 
-    lines = run(17 * step, "volume", "lattice")
+    lines, _ = words_of("volume lattice", 17 * step)
     assert lines[0] == ["volume:", total]
     assert [line[5] for line in designs(lines)] == [str(step**4)] * 969
 
-    lines = run(17 * step, "shortlist", "lattice", "-n", "1000")
+    lines, _ = words_of("shortlist lattice -n 1000", 17 * step)
     assert lines[1] == ["volume:", total, "of", total]
     assert len(designs(lines)) == 969
 
     # Each point covers a cell alone, so all of them are needed.
-    assert designs(run(17 * step, "shortlist", "lattice", "--until", "100")) == designs(lines)
+    needed, _ = words_of("shortlist lattice --until 100", 17 * step)
+    assert designs(needed) == designs(lines)
 
     # They're all still needed if the list starts with the last row, which is a thin box.
-    named = run(17 * step, "shortlist", "lattice", "-n", "1000", "--first", "design968")
+    named, _ = words_of("shortlist lattice -n 1000 --first design968", 17 * step)
     assert named[:3] == lines[:3] and len(designs(named)) == 969
     assert (named[3][0], named[3][5]) == ("design968", str(17**3 * step**4))
     assert sum(int(line[5]) for line in designs(named)) == int(total)
@@ -81,29 +79,21 @@ def two_walls(count):
 
 def check_sphere():
     """Takes 400 points as two batches."""
-    worst = 2 * 10**18
     points = sphere(400)
     save("left", points[:200])
     save("right", points[200:])
-    both, left, right = (sliced_volume(part, worst) for part in (points, points[:200], points[200:]))
+    both, left, right = (sliced_volume(part, WORST) for part in (points, points[:200], points[200:]))
 
-    lines = run(worst, "compare", "left", "right")
+    lines, _ = words_of("compare left right")
     assert lines[0] == ["combined", "volume:", str(both)]
     assert (lines[2][2], lines[2][4]) == (str(left), str(both - right))
     assert (lines[3][2], lines[3][4]) == (str(right), str(both - left))
     assert len(designs(lines)) == 400
 
-    lines = run(worst, "shortlist", "left", "--have", "right", "--until", "100")
+    lines, _ = words_of("shortlist left --have right --until 100")
     assert lines[1] == ["volume:", str(both), "of", str(both)]
     assert lines[2][-1] == str(right)
     assert sum(int(line[5]) for line in designs(lines)) == both - right
-
-
-def timed(*arguments):
-    """Returns the lines and the seconds of CPU time, which other load and more cores hardly change."""
-    before = os.times().children_user
-    lines = run(2 * 10**18, *arguments)
-    return lines, os.times().children_user - before
 
 
 def check_split(points, count):
@@ -113,8 +103,8 @@ def check_split(points, count):
     for at, name in enumerate(files):
         save(name, points[at::count])
 
-    whole, whole_seconds = timed("volume", "whole")
-    parts, parts_seconds = timed("compare", *files)
+    whole, whole_seconds = words_of("volume whole")
+    parts, parts_seconds = words_of(f"compare {' '.join(files)}")
     assert parts[0] == ["combined", *whole[0]]
     if count == len(points):
         # A batch of one covers alone just what that result does among all of them.
@@ -129,8 +119,8 @@ def check_split_shortlist(points, size):
     for at, name in enumerate(files):
         save(name, points[at * size : (at + 1) * size])
 
-    whole, whole_seconds = timed("shortlist", "whole", "--until", "100")
-    parts, parts_seconds = timed("shortlist", *files, "--until", "100")
+    whole, whole_seconds = words_of("shortlist whole --until 100")
+    parts, parts_seconds = words_of(f"shortlist {' '.join(files)} --until 100")
     assert parts[:3] == whole[:3]
     assert [line[2:] for line in designs(parts)] == [line[1:] for line in designs(whole)]
     assert parts_seconds < 3 * whole_seconds + 0.5, (size, parts_seconds, whole_seconds)
@@ -144,9 +134,9 @@ def check_beaten_in_use():
     save("best", best)
     save("live", best + [[x + random.randrange(10**15) for x in point] for point in best * 1000])
 
-    _, reading_seconds = timed("volume", "live")
-    few, few_seconds = timed("shortlist", "new", "--have", "best")
-    many, many_seconds = timed("shortlist", "new", "--have", "live")
+    _, reading_seconds = words_of("volume live")
+    few, few_seconds = words_of("shortlist new --have best")
+    many, many_seconds = words_of("shortlist new --have live")
     assert many[1] == few[1] and many[3:9] == few[3:9]
     assert many_seconds < 3 * (reading_seconds + few_seconds) + 0.5, many_seconds
 

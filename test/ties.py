@@ -1,36 +1,21 @@
 #!/usr/bin/env python3
-"""Runs each command on logs of repeated trials, with 100,000 rows but few different points."""
-import os
+"""Checks the speed of each command on logs of 100,000 rows that repeat a few points."""
 import random
-import subprocess
+
+from program import run, save
 
 ROWS = 100_000
-
-
-def save(name, points):
-    with open(name, "w") as file:
-        file.write(",".join(["name", *"abcd"[: len(points[0])]]) + "\n")
-        for at, point in enumerate(points):
-            file.write(f"d{at},{','.join(map(str, point))}\n")
-
-
-def run(limits, command):
-    """Returns the lines that the command prints, and its seconds of CPU time."""
-    before = os.times().children_user
-    arguments = [os.environ["PROGRAM"], *command.split(), "-w", limits]
-    output = subprocess.check_output(arguments, text=True, timeout=30)
-    seconds = os.times().children_user - before
-    return [line for line in output.splitlines() if line], seconds
+TIMEOUT = 30
 
 
 def check_ten_points():
     def quickly(command):
-        lines, seconds = run("a=10,b=10", command)
+        lines, seconds = run(command, [10, 10], TIMEOUT)
         assert seconds < 3, (command, seconds)
         return [" ".join(line.split()) for line in lines]
 
     points = [(at % 10, 9 - at % 10) for at in range(ROWS)]
-    rows = [f"d{at} {a} {b}" for at, (a, b) in enumerate(points)]
+    rows = [f"design{at} {a} {b}" for at, (a, b) in enumerate(points)]
     save("log", points)
     save("copy", points)
 
@@ -40,7 +25,7 @@ def check_ten_points():
 
     lines = quickly("shortlist log -n 2")
     assert lines[1] == "volume: 39 of 55"
-    assert lines[3:] == ["d4 4 5 30 30 54.5%", "d7 7 2 9 39 70.9%"]
+    assert lines[3:] == ["design4 4 5 30 30 54.5%", "design7 7 2 9 39 70.9%"]
 
     lines = quickly("shortlist log --have copy")
     assert lines[1] == "volume: 55 of 55"
@@ -70,13 +55,13 @@ def draw_log(front, order):
 
 def check_drawn(measures, count, order):
     """Repeats cost little more than reading and listing them does, wherever they are in a file."""
-    limits = ",".join(f"{name}=2000000" for name in "abcd"[:measures])
+    worst = [2 * 10**6] * measures
     for name, total in ("ours", 10**6), ("theirs", 10**6 + 1000):
         log = draw_log(draw_front(measures, count, total), order)
         save(f"{name}.log", log)
         save(f"{name}.once", list(dict.fromkeys(point for point in log if sum(point) == total)))
 
-    _, listing_seconds = run(limits, "volume plain")
+    _, listing_seconds = run("volume plain", worst, TIMEOUT)
     for command in [
         "volume ours.{0}",
         "shortlist ours.{0} theirs.{0} --until 100",
@@ -85,8 +70,8 @@ def check_drawn(measures, count, order):
         "compare ours.{0} theirs.{0}",
         "compare ours.{0} ./ours.{0}",
     ]:
-        few, few_seconds = run(limits, command.format("once"))
-        many, seconds = run(limits, command.format("log"))
+        few, few_seconds = run(command.format("once"), worst, TIMEOUT)
+        many, seconds = run(command.format("log"), worst, TIMEOUT)
         totals = [[line for line in lines[:2] if "volume:" in line] for lines in (few, many)]
         assert totals[0] == totals[1] != [], command
         assert seconds < 20 * listing_seconds + 3 * few_seconds + 1, (command, count, seconds)
