@@ -17,7 +17,12 @@ pub data Reject { name: Text, scores: List<Int> }
 pub data Renamed { label: Text, name: Text }
 
 // Each list is in the order of the file. A renamed row is also a trial or a reject.
-pub data Batch { trials: List<Trial>, rejects: List<Reject>, renamed: List<Renamed> = [] }
+pub data Batch {
+  file: Text,  // the name of its file, as it was typed
+  trials: List<Trial>,
+  rejects: List<Reject>,
+  renamed: List<Renamed> = [],
+}
 
 pub fn Batch.size(self) -> Int { @trials.size + @rejects.size }
 
@@ -118,9 +123,10 @@ pub spec fn is_batch_of(batch: Batch, rows: [List<Int>], measures: Measures) -> 
     and every trial in batch.trials { is_scored(trial, measures) }
 }
 
-pub fn parse(text: Str, measures: Measures) -> Batch {
+pub fn parse(file: Str, text: Str, measures: Measures) -> Batch {
   claim terminates
   claim succeeds == is_valid_file(text, measures)
+  claim if succeeds { result.file == file }
   claim if succeeds {
     read_rows(text, measures) returns rows
       and are_rows_in(rows, records_in(text), measures)
@@ -129,16 +135,17 @@ pub fn parse(text: Str, measures: Measures) -> Batch {
   }
 
   rows = read_rows(text, measures) catch csv.ParseError(e) { fail BadBatch.bad_csv(e) }
-  batch_of_rows(rows, measures)
+  batch_of_rows(file, rows, measures)
 }
 
-fn batch_of_rows(rows: [Row], measures: Measures) -> Batch {
+fn batch_of_rows(file: Str, rows: [Row], measures: Measures) -> Batch {
   proved require every row in rows { row.scores.size == measures.size }
+  claim result.file == file
   claim is_batch_of(result, rows.map(row => row.scores), measures)
 
   looks = rows.map(row => look_of(row.label))
   names = names_of(rows, looks)
-  var batch = Batch { trials: [], rejects: [] }
+  var batch = Batch { file, trials: [], rejects: [] }
   for at, row in rows {
     invariant is_batch_of(batch, rows[..at].map(each => each.scores), measures)
 

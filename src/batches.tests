@@ -1,13 +1,16 @@
 import ./grid { box }
 import ./spellings { Label, as_seen, as_typed }
 
-fn batch_of(text: Str) -> Batch { parse(text, measures.parse(["delay=10,cost=20"], [])) }
+fn batch_of(text: Str) -> Batch {
+  parse("t.csv", text, measures.parse(["delay=10,cost=20"], []))
+}
 
 fn names(text: Str) -> List<Text> { batch_of(text).trials.map(trial => trial.name) }
 
 test "columns are found by name, and the others are ignored" {
   text = "\u{feff}design, cost ,note,delay\r\n\"a, b\", 5 ,ok,-1\r\n\r\nslow,1,,11"
   expect batch_of(text) == Batch {
+    file: "t.csv",
     trials: [Trial { name: "a, b", scores: [-1, 5], box: box(11, 15) }],
     rejects: [Reject { name: "slow", scores: [11, 1] }],
   }
@@ -18,7 +21,7 @@ test "any number of columns may have blank headings" {
 }
 
 test "a header alone is an empty batch" {
-  expect batch_of("delay,cost\n") == Batch { trials: [], rejects: [] }
+  expect batch_of("delay,cost\n") == Batch { file: "t.csv", trials: [], rejects: [] }
 }
 
 test "line numbers stand in for names that are missing or shared" {

@@ -84,7 +84,7 @@ fn standings_of(batches: [Batch]) -> List<Standing> {
 fn as_rival(batch: Batch) -> Batch {
   claim match_each_other(result.trials, batch.trials)
 
-  Batch { trials: without_ties(front.unbeaten(batch.trials)), rejects: [] }
+  Batch { file: batch.file, trials: without_ties(front.unbeaten(batch.trials)), rejects: [] }
 }
 
 // Returns the trials of every batch but the one at `ours`.

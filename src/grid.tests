@@ -1,5 +1,5 @@
 // A slow model for the tests, which measures small results by listing the points that they cover.
-import ./batches { Trial }
+import ./batches { Batch, Trial }
 import ./boxes { Box }
 
 pub const worst = 4
@@ -20,6 +20,8 @@ pub fn trials_of(points: [Point]) -> List<Trial> {
     }
   })
 }
+
+pub fn batch_of(trials: [Trial]) -> Batch { Batch { file: "grid.csv", trials, rejects: [] } }
 
 pub fn count_cells(trials: [Trial]) -> Int {
   var cells = Set<(Int, Int, Int, Int)>()

@@ -53,13 +53,22 @@ Shortlist is cli.Cli {
 type BadInput { message: LogLine }
 
 fn read_batch(file: cli.FileOrDash, measures: Measures) -> Batch {
+  claim if succeeds { result.file == file.text() }
   claim if succeeds {
     every reject in result.rejects { reject.scores.size == measures.size }
   }
 
   bytes = io.reader_or_stdin(file.path()).read_all() catch e { fail BadInput { message: "{e}" } }
   text = bytes.utf8() else fail BadInput { message: "{file}: the text isn't UTF-8" }
-  batches.parse(text, measures) catch e { fail BadInput { message: "{file}: {e}" } }
+  batches.parse(file.text(), text, measures) catch e { fail BadInput { message: "{file}: {e}" } }
+}
+
+spec fn files_of(offered: [Batch]) -> List<Text> { offered.map(batch => batch.file) }
+
+fn read_batches(files: [cli.FileOrDash], measures: Measures) -> List<Batch> {
+  claim if succeeds { files_of(result) == files.map(file => file.text()) }
+
+  files.map(file => read_batch(file, measures))
 }
 
 fn uses_of_stdin(files: [cli.FileOrDash]) -> Int { files.count(file => file.text() == "-") }
@@ -105,36 +114,28 @@ fn repeats(option: Str, args: [Text]) -> Bool {
 }
 
 fn run(command: Command, measures: Measures) -> Text {
-  claim before report.compare(names, _, _) {
-    command is :compare(files) and names == names_among(files, files.size)
+  claim before report.compare(offered, _) {
+    command is :compare(files) and files_of(offered) == names_among(files, files.size)
   }
 
-  claim before report.shortlist(names, _, _, _, _, _, _) {
+  claim before report.shortlist(offered, _, _, _, _, _) {
     command is :shortlist(wanted)
-      and names
+      and files_of(offered)
         == names_among(wanted.files, wanted.files.size).filter(name => wanted.have?.text() != name)
   }
 
   match command {
     :volume(file) => report.volume(read_batch(file, measures), measures)
     :shortlist(wanted) => {
-      files = batch_files(wanted.files, wanted.have)
-      names: List<Text> = files.map(file => file.text())
-      offered = files.map(file => read_batch(file, measures))
+      offered = read_batches(batch_files(wanted.files, wanted.have), measures)
       in_use = wanted.have.map(file => read_batch(file, measures))
       count = wanted.count else if wanted.until is none { default_count } else { system.no_limit }
-      report.shortlist(
-        names, offered, in_use, measures, count, wanted.until, wanted.first,
-      ) catch e {
+      report.shortlist(offered, in_use, measures, count, wanted.until, wanted.first) catch e {
         name = system.unquoted_line(wanted.first else never)
         fail BadInput { message: "can't put {name} first: {e}" }
       }
     }
-    :compare(typed) => {
-      files = without_repeats(typed)
-      names: List<Text> = files.map(file => file.text())
-      report.compare(names, files.map(file => read_batch(file, measures)), measures)
-    }
+    :compare(files) => report.compare(read_batches(without_repeats(files), measures), measures)
   }
 }
 

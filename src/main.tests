@@ -156,6 +156,6 @@ test "damaged input is either refused or measured" (position: u16, new_byte: u8?
   if new_byte is some(byte) { input[index] = byte } else { input.truncate(index) }
 
   chosen = measures.parse(["delay=10,cost=10"], [])
-  batch = batches.parse(input.utf8_lossy(), chosen) catch _ { return }
+  batch = batches.parse("pilot.csv", input.utf8_lossy(), chosen) catch _ { return }
   expect report.volume(batch, chosen).starts_with("volume: ")
 }

@@ -58,8 +58,7 @@ pub spec fn is_meant_by(name: Text, trial: Trial, batches: [Batch]) -> Bool {
 }
 
 // Looks no further than the earliest batch that has the name, even if it's refused there.
-pub fn find(name: Text, names: [Text], batches: [Batch], measures: Measures) -> Trial {
-  require names.size == batches.size
+pub fn find(name: Text, batches: [Batch], measures: Measures) -> Trial {
   proved require every batch in batches {
     every reject in batch.rejects { reject.scores.size == measures.size }
   }
@@ -71,13 +70,13 @@ pub fn find(name: Text, names: [Text], batches: [Batch], measures: Measures) -> 
   }
 
   wanted = look_of(name)
-  for at, batch in batches {
+  for batch in batches {
     if batch.trials.first_where(each => look_of(each.name) == wanted) is some(trial) {
       return trial
     }
 
     if batch.rejects.first_where(each => look_of(each.name) == wanted) is some(reject) {
-      fail Refusal.unacceptable(names[at], failed_by(measures, reject.scores))
+      fail Refusal.unacceptable(batch.file, failed_by(measures, reject.scores))
     }
 
     given = batch.renamed.filter(row => look_of(row.label) == wanted)
@@ -85,7 +84,7 @@ pub fn find(name: Text, names: [Text], batches: [Batch], measures: Measures) -> 
       // They're offered as a table prints them, since a message's escapes couldn't be typed back.
       offers: List<Text> =
         given.first_items(2).map(row => unicode.format_table([[row.name]], []).trim())
-      fail Refusal.renamed(names[at], offers)
+      fail Refusal.renamed(batch.file, offers)
     }
   }
 
@@ -93,15 +92,14 @@ pub fn find(name: Text, names: [Text], batches: [Batch], measures: Measures) -> 
 }
 
 // Naming a result doesn't let it off the rules that no pick is beaten, and each adds some volume.
-pub fn check_worth_picking(trial: Trial, names: [Text], batches: [Batch], in_use: [Trial]) {
-  require names.size == batches.size
+pub fn check_worth_picking(trial: Trial, batches: [Batch], in_use: [Trial]) {
   proved require trials_in(batches).has(trial)
   claim succeeds == is_worth_picking(trial, trials_in(batches), in_use)
 
   proof cells.gains_unless_flat_or_held(trial.box, in_use.map(design => design.box), max_axes)
-  for at, batch in batches {
+  for batch in batches {
     if batch.trials.first_where(other => other.box.beats(trial.box)) is some(winner) {
-      fail Refusal.beaten(names[at], winner.name)
+      fail Refusal.beaten(batch.file, winner.name)
     }
   }
 

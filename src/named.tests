@@ -33,7 +33,7 @@ fn batch_of(entries: File, file: Int) -> Batch {
     text.add("\"{label}\",{if entry.is_acceptable { file } else { 10 }},{at}\n")
   }
 
-  batches.parse(text, limits())
+  batches.parse("f{file}", text, limits())
 }
 
 fn rows_of(entries: File, batch: Batch) -> List<Row> {
@@ -63,10 +63,7 @@ fn expected(typed: Str, files: [List<Row>]) -> Text {
 }
 
 fn found(name: Text, all: [Batch]) -> Text {
-  trial = find(name, List.filled_by(all.size, at => "f{at}"), all, limits()) catch e {
-    return "{e}"
-  }
-
+  trial = find(name, all, limits()) catch e { return "{e}" }
   "picks {trial.scores}"
 }
 
@@ -80,7 +77,7 @@ test "--first is settled by the earliest file that shows or gives the name" (fil
 
 test "two names match exactly when they look alike, as they do within a file" (label: Label) {
   given = as_typed(label)
-  alone = batches.parse("name,file,row\n{given},0,0\n", limits())
+  alone = batches.parse("f0", "name,file,row\n{given},0,0\n", limits())
   if as_seen(given) == "" { return }
 
   // Each name that's tried has one piece put in, or in place of another.
@@ -91,7 +88,7 @@ test "two names match exactly when they look alike, as they do within a file" (l
         is_match = found(typed, [alone]) == "picks [0, 0]"
         expect is_match == (as_seen(typed) == as_seen(given))
 
-        both = batches.parse("name,file,row\n{given},0,0\n{typed},0,1\n", limits())
+        both = batches.parse("f0", "name,file,row\n{given},0,0\n{typed},0,1\n", limits())
         if is_match { expect both.trials[0].name == "{given.trim()} (line 2)" }
       }
     }

@@ -63,7 +63,6 @@ fn reject_table(rejects: [Reject], measures: Measures) -> Text {
 }
 
 pub fn shortlist(
-  names: [Text],
   batches: [Batch],
   in_use: Batch?,
   measures: Measures,
@@ -71,7 +70,7 @@ pub fn shortlist(
   until: Percent?,
   first_name: Text?,
 ) -> Text {
-  require names.size == batches.size, count >= 1
+  require count >= 1
   proved require every batch in batches {
     every reject in batch.rejects { reject.scores.size == measures.size }
   }
@@ -80,15 +79,15 @@ pub fn shortlist(
   claim if first_name is none { succeeds }
 
   // Nobody is handed a list that doesn't start with the design that they promised.
-  claim before pick_table(picks, _, _, _, _) {
+  claim before pick_table(picks, _, _, _) {
     if first_name is some(name) {
       picks.size > 0 and named.is_meant_by(name, picks[0].trial, batches)
     }
   }
 
   built: [Trial] = in_use?.trials else []
-  first = first_name.map(name => named.find(name, names, batches, measures))
-  if first is some(trial) { named.check_worth_picking(trial, names, batches, built) }
+  first = first_name.map(name => named.find(name, batches, measures))
+  if first is some(trial) { named.check_worth_picking(trial, batches, built) }
   picking.Summary { picks, replaced, already, covered, total, is_reached } =
     picking.summarize(batches, built, count, until else 100, first)
   if first is not none and picks.is_empty() { fail Refusal.target_reached }
@@ -112,8 +111,8 @@ pub fn shortlist(
 
   paragraphs([
     summary,
-    pick_table(picks, total, names, batches, measures),
-    replaced_table(replaced, picks, names, batches, measures),
+    pick_table(picks, total, batches, measures),
+    replaced_table(replaced, picks, batches, measures),
   ])
 }
 
@@ -142,14 +141,7 @@ fn unacceptable_line(batches: [Batch]) -> Text {
   if count == 0 { "" } else { "unacceptable: {count}\n" }
 }
 
-fn pick_table(
-  picks: [Pick],
-  total: Integer,
-  names: [Text],
-  batches: [Batch],
-  measures: Measures,
-) -> Text {
-  proved require names.size == batches.size
+fn pick_table(picks: [Pick], total: Integer, batches: [Batch], measures: Measures) -> Text {
   proved require every pick in picks { trials_in(batches).has(pick.trial) }
   proved require every pick in picks { 0 <= pick.covered.value() <= total.value() }
 
@@ -157,27 +149,20 @@ fn pick_table(
     Table.of_results("pick", measures, ["adds", "covered", "share"], labels: batch_heading(batches))
   for pick in picks {
     volumes = [grouped(pick.adds), grouped(pick.covered), percent(pick.covered, total)]
-    table.add_result(pick.trial.name, pick.trial.scores, volumes, batch_cell(pick, names, batches))
+    table.add_result(pick.trial.name, pick.trial.scores, volumes, batch_cell(pick, batches))
   }
 
   table.text()
 }
 
-fn replaced_table(
-  replaced: [Beaten],
-  picks: [Pick],
-  names: [Text],
-  batches: [Batch],
-  measures: Measures,
-) -> Text {
-  proved require names.size == batches.size
+fn replaced_table(replaced: [Beaten], picks: [Pick], batches: [Batch], measures: Measures) -> Text {
   proved require every pick in picks { trials_in(batches).has(pick.trial) }
   proved require every each in replaced { each.winner < picks.size }
 
   var table = Table.of_results("replaced", measures, ["by"] + batch_heading(batches), :left)
   for each in replaced {
     winner = picks[each.winner]
-    by = [winner.trial.name] + batch_cell(winner, names, batches)
+    by = [winner.trial.name] + batch_cell(winner, batches)
     table.add_result(each.trial.name, each.trial.scores, by)
   }
 
@@ -189,17 +174,15 @@ fn batch_heading(batches: [Batch]) -> List<Text> {
   if batches.size >= 2 { ["batch"] } else { [] }
 }
 
-fn batch_cell(pick: Pick, names: [Text], batches: [Batch]) -> List<Text> {
-  proved require names.size == batches.size and trials_in(batches).has(pick.trial)
+fn batch_cell(pick: Pick, batches: [Batch]) -> List<Text> {
+  proved require trials_in(batches).has(pick.trial)
 
-  if batches.size >= 2 { [names[picking.source_of(pick, batches)]] } else { [] }
+  if batches.size >= 2 { [batches[picking.source_of(pick, batches)].file] } else { [] }
 }
 
-pub fn compare(names: [Text], batches: [Batch], measures: Measures) -> Text {
-  require names.size == batches.size
-
+pub fn compare(batches: [Batch], measures: Measures) -> Text {
   // A batch needs a rival, and is never its own.
-  proved require names.size >= 2 and names.all_distinct(name => name)
+  proved require batches.size >= 2 and batches.all_distinct(batch => batch.file)
   claim terminates
 
   comparison.Summary { combined, standings } = comparison.summarize(batches)
@@ -209,24 +192,24 @@ pub fn compare(names: [Text], batches: [Batch], measures: Measures) -> Text {
   }
 
   var offers = List<Text>()
-  for at, name in names {
+  for at, batch in batches {
     standing = standings[at]
     overview.rows.push([
-      name,
-      "{batches[at].size()}",
+      batch.file,
+      "{batch.size()}",
       grouped(standing.volume),
       percent(standing.volume, combined),
       grouped(standing.alone),
     ])
-    offers.push(offer_table(name, standing.offers, measures))
+    offers.push(offer_table(batch.file, standing.offers, measures))
   }
 
   summary = "combined volume: {grouped(combined)}\n{unacceptable_line(batches)}"
   paragraphs([summary, overview.text()] + offers)
 }
 
-fn offer_table(batch_name: Str, offers: [Offer], measures: Measures) -> Text {
-  var table = Table.of_results("only in {batch_name}", measures, ["adds"])
+fn offer_table(file: Str, offers: [Offer], measures: Measures) -> Text {
+  var table = Table.of_results("only in {file}", measures, ["adds"])
   for offer in offers {
     table.add_result(offer.trial.name, offer.trial.scores, [grouped(offer.adds)])
   }

@@ -1,4 +1,4 @@
-import ./grid { Point, count_cells, trials_of }
+import ./grid { Point, batch_of, count_cells, trials_of }
 
 // Measures every trial in every round, beaten or not.
 fn plain_shortlist(trials: [Trial], count: Int, in_use: [Trial] = []) -> List<Pick> {
@@ -20,7 +20,7 @@ fn plain_shortlist(trials: [Trial], count: Int, in_use: [Trial] = []) -> List<Pi
 }
 
 fn picks_from(trials: [Trial], count: Int, in_use: [Trial] = []) -> List<Pick> {
-  summarize([Batch { trials, rejects: [] }], in_use, count, 100).picks
+  summarize([batch_of(trials)], in_use, count, 100).picks
 }
 
 test "the shortlist matches a plain greedy choice" (points: List<Point>, count: u8) {
@@ -51,7 +51,7 @@ test "a target only decides where the list ends" (
   covers = [count_cells(in_use)] + all.map(pick => pick.covered.to_int() else never)
   enough = covers.find_where(covered => covered > 0 and covered >= needed)
 
-  summary = summarize([Batch { trials, rejects: [] }], in_use, count, percent)
+  summary = summarize([batch_of(trials)], in_use, count, percent)
   expect summary.picks == all[..enough else all.size]
   expect summary.is_reached == (enough is not none)
 }
@@ -71,7 +71,7 @@ test "the picks after a given first one are chosen on top of it" (
   trials = trials_of(points)
   in_use = trials_of(have.first_items(each(0, 2)))
   for first in worth_picking(trials, in_use) {
-    summary = summarize([Batch { trials, rejects: [] }], in_use, Int(more) + 1, 100, first)
+    summary = summarize([batch_of(trials)], in_use, Int(more) + 1, 100, first)
     expect summary.picks
       == plain_shortlist([first], 1, in_use) + plain_shortlist(trials, more, in_use + [first])
     expect summary.total == Integer.from_int(count_cells(in_use + trials))
@@ -84,7 +84,7 @@ test "starting with the best result changes nothing" (
   count: u8,
   percent: Percent,
 ) {
-  offered = [Batch { trials: trials_of(points), rejects: [] }]
+  offered = [batch_of(trials_of(points))]
   in_use = trials_of(have.first_items(each(0, 2)))
   free = summarize(offered, in_use, count, percent)
   expect summarize(offered, in_use, count, percent, free.picks.first()?.trial) == free
