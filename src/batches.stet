@@ -3,15 +3,15 @@ import csv
 import system
 import unicode
 import ./boxes { Box }
-import ./measures { Measures, box_of, is_acceptable }
+import ./measures { Measures, are_failed_by, box_of, failed_by, is_acceptable }
 
 // Scores are in the order of the measures.
 pub data Trial { name: Text, scores: List<Int>, box: Box }
 
 pub fn boxes_of(trials: [Trial]) -> List<Box> { trials.map(trial => trial.box) }
 
-// A result that's past the worst acceptable point, and so has no box.
-pub data Reject { name: Text, scores: List<Int> }
+// A result that's past the worst acceptable score on the measures in `failed`, and so has no box.
+pub data Reject { name: Text, scores: List<Int>, failed: List<Text> }
 
 // A row that's shown under `name`, though its file gave it `label`, which isn't blank.
 pub data Renamed { label: Text, name: Text }
@@ -118,7 +118,7 @@ pub spec fn is_batch_of(batch: Batch, rows: [List<Int>], measures: Measures) -> 
   batch.trials.map(trial => trial.scores) == rows.filter(row => is_acceptable(measures, row))
     and batch.rejects.map(reject => reject.scores)
       == rows.filter(row => not is_acceptable(measures, row))
-    and batch.rejects.all(reject => reject.scores.size == measures.size)
+    and batch.rejects.all(reject => are_failed_by(reject.failed, measures, reject.scores))
     and batch.trials.size + batch.rejects.size == rows.size
     and every trial in batch.trials { is_scored(trial, measures) }
 }
@@ -157,7 +157,11 @@ fn batch_of_rows(file: Str, rows: [Row], measures: Measures) -> Batch {
     if box_of(measures, row.scores) is some(box) {
       batch.trials.push(Trial { name, scores: row.scores, box })
     } else {
-      batch.rejects.push(Reject { name, scores: row.scores })
+      batch.rejects.push(Reject {
+        name,
+        scores: row.scores,
+        failed: failed_by(measures, row.scores),
+      })
     }
   }
 

@@ -12,7 +12,7 @@ test "columns are found by name, and the others are ignored" {
   expect batch_of(text) == Batch {
     file: "t.csv",
     trials: [Trial { name: "a, b", scores: [-1, 5], box: box(11, 15) }],
-    rejects: [Reject { name: "slow", scores: [11, 1] }],
+    rejects: [Reject { name: "slow", scores: [11, 1], failed: ["delay"] }],
   }
 }
 

@@ -54,9 +54,6 @@ type BadInput { message: LogLine }
 
 fn read_batch(file: cli.FileOrDash, measures: Measures) -> Batch {
   claim if succeeds { result.file == file.text() }
-  claim if succeeds {
-    every reject in result.rejects { reject.scores.size == measures.size }
-  }
 
   bytes = io.reader_or_stdin(file.path()).read_all() catch e { fail BadInput { message: "{e}" } }
   text = bytes.utf8() else fail BadInput { message: "{file}: the text isn't UTF-8" }

@@ -41,14 +41,19 @@ pub fn box_of(measures: Measures, scores: [Int]) -> Box? {
   Box { sides }
 }
 
+pub spec fn are_failed_by(names: [Text], measures: Measures, scores: [Int]) -> Bool {
+  scores.size == measures.size
+    and names
+      == range_list(0, measures.size)
+        .filter(axis => not is_no_worse(measures[axis], scores[axis], measures[axis].worst))
+        .map(axis => measures[axis].name)
+}
+
 // Returns the names of the measures on which these scores are past the worst.
 pub fn failed_by(measures: Measures, scores: [Int]) -> List<Text> {
   require scores.size == measures.size
   claim result.is_empty() == is_acceptable(measures, scores)
-  claim result
-    == range_list(0, measures.size)
-      .filter(axis => not is_no_worse(measures[axis], scores[axis], measures[axis].worst))
-      .map(axis => measures[axis].name)
+  claim are_failed_by(result, measures, scores)
 
   var names = List<Text>()
   for axis, measure in measures {

@@ -4,7 +4,6 @@ import unicode
 import ./batches { Batch, Trial, look_of, trials_in }
 import ./boxes { max_axes }
 import ./cells
-import ./measures { Measures, failed_by }
 import ./shortlist { is_worth_picking }
 
 // Why the named result can't be the first pick.
@@ -58,11 +57,7 @@ pub spec fn is_meant_by(name: Text, trial: Trial, batches: [Batch]) -> Bool {
 }
 
 // Looks no further than the earliest batch that has the name, even if it's refused there.
-pub fn find(name: Text, batches: [Batch], measures: Measures) -> Trial {
-  proved require every batch in batches {
-    every reject in batch.rejects { reject.scores.size == measures.size }
-  }
-
+pub fn find(name: Text, batches: [Batch]) -> Trial {
   claim succeeds
     == any at, batch in batches { is_earliest_with(name, batches, at) and accepts(batch, name) }
   claim if succeeds {
@@ -76,7 +71,7 @@ pub fn find(name: Text, batches: [Batch], measures: Measures) -> Trial {
     }
 
     if batch.rejects.first_where(each => look_of(each.name) == wanted) is some(reject) {
-      fail Refusal.unacceptable(batch.file, failed_by(measures, reject.scores))
+      fail Refusal.unacceptable(batch.file, reject.failed)
     }
 
     given = batch.renamed.filter(row => look_of(row.label) == wanted)

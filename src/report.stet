@@ -4,12 +4,11 @@ import unicode
 import ./batches { Batch, Reject, Trial, trials_in }
 import ./comparison { Offer }
 import ./front { Beaten, Kept }
-import ./measures { Measures, failed_by }
+import ./measures { Measures }
 import ./named { Refusal }
 import ./shortlist as picking { Percent, Pick }
 
 pub fn volume(batch: Batch, measures: Measures) -> Text {
-  proved require every reject in batch.rejects { reject.scores.size == measures.size }
   claim terminates
 
   front.Summary { total, kept, beaten } = front.summarize(batch.trials)
@@ -51,12 +50,9 @@ fn beaten_table(beaten: [Beaten], kept: [Kept], measures: Measures) -> Text {
 }
 
 fn reject_table(rejects: [Reject], measures: Measures) -> Text {
-  proved require every reject in rejects { reject.scores.size == measures.size }
-
   var table = Table.of_results("unacceptable", measures, ["on"], :left)
   for reject in rejects {
-    failed = failed_by(measures, reject.scores)
-    table.add_result(reject.name, reject.scores, [failed.join(", ")])
+    table.add_result(reject.name, reject.scores, [reject.failed.join(", ")])
   }
 
   table.text()
@@ -71,10 +67,6 @@ pub fn shortlist(
   first_name: Text?,
 ) -> Text {
   require count >= 1
-  proved require every batch in batches {
-    every reject in batch.rejects { reject.scores.size == measures.size }
-  }
-
   claim terminates
   claim if first_name is none { succeeds }
 
@@ -86,7 +78,7 @@ pub fn shortlist(
   }
 
   built: [Trial] = in_use?.trials else []
-  first = first_name.map(name => named.find(name, batches, measures))
+  first = first_name.map(name => named.find(name, batches))
   if first is some(trial) { named.check_worth_picking(trial, batches, built) }
   picking.Summary { picks, replaced, already, covered, total, is_reached } =
     picking.summarize(batches, built, count, until else 100, first)
