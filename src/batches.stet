@@ -1,28 +1,21 @@
 // Reads a batch of trial results from CSV.
 import csv
 import system
-import unicode
 import ./boxes { Box }
 import ./measures { Measures, are_failed_by, box_of, failed_by, is_acceptable }
+import ./row_names { Entry, Name, Roster }
 
 // Scores are in the order of the measures.
-pub data Trial { name: Text, scores: List<Int>, box: Box }
+pub data Trial { name: Name, scores: List<Int>, box: Box }
 
 pub fn boxes_of(trials: [Trial]) -> List<Box> { trials.map(trial => trial.box) }
 
 // A result that's past the worst acceptable score on the measures in `failed`, and so has no box.
-pub data Reject { name: Text, scores: List<Int>, failed: List<Text> }
+pub data Reject { name: Name, scores: List<Int>, failed: List<Text> }
 
-// A row that's shown under `name`, though its file gave it `label`, which isn't blank.
-pub data Renamed { label: Text, name: Text }
-
-// Each list is in the order of the file. A renamed row is also a trial or a reject.
-pub data Batch {
-  file: Text,  // the name of its file, as it was typed
-  trials: List<Trial>,
-  rejects: List<Reject>,
-  renamed: List<Renamed> = [],
-}
+// `file` is the name of the batch's file, as it was typed. Each row is in just one of the lists,
+// which are in the order of the file.
+pub data Batch { file: Text, trials: List<Trial>, rejects: List<Reject> }
 
 pub fn Batch.size(self) -> Int { @trials.size + @rejects.size }
 
@@ -50,7 +43,7 @@ pub BadBatch is Shown {
   }
 }
 
-data Row { line: Int, label: Text, scores: List<Int> }
+data Row { entry: Entry, scores: List<Int> }
 
 // The cells of each row, as the CSV library defines them. The header is first.
 spec fn records_in(text: Str) -> List<List<List<u8>>> {
@@ -138,73 +131,28 @@ pub fn parse(file: Str, text: Str, measures: Measures) -> Batch {
   batch_of_rows(file, rows, measures)
 }
 
-fn batch_of_rows(file: Str, rows: [Row], measures: Measures) -> Batch {
+fn batch_of_rows(file: Str, take rows: List<Row>, measures: Measures) -> Batch {
   proved require every row in rows { row.scores.size == measures.size }
   claim result.file == file
-  claim is_batch_of(result, rows.map(row => row.scores), measures)
+  claim is_batch_of(result, (old rows).map(row => row.scores), measures)
 
-  looks = rows.map(row => look_of(row.label))
-  names = names_of(rows, looks)
+  var roster = Roster()
+  for row in rows { roster.add(row.entry) }
+
   var batch = Batch { file, trials: [], rejects: [] }
-  for at, row in rows {
-    invariant is_batch_of(batch, rows[..at].map(each => each.scores), measures)
+  for at, row in take rows {
+    invariant is_batch_of(batch, (old rows)[..at].map(each => each.scores), measures)
 
-    name = names[at]
-    if name != row.label and not looks[at].is_empty() {
-      batch.renamed.push(Renamed { label: row.label, name })
-    }
-
+    name = roster.name_of(row.entry)
     if box_of(measures, row.scores) is some(box) {
       batch.trials.push(Trial { name, scores: row.scores, box })
     } else {
-      batch.rejects.push(Reject {
-        name,
-        scores: row.scores,
-        failed: failed_by(measures, row.scores),
-      })
+      failed = failed_by(measures, row.scores)
+      batch.rejects.push(Reject { name, scores: row.scores, failed })
     }
   }
 
   batch
-}
-
-// A row goes by its label, unless that's blank, or looks like another row's with or without its
-// line number. It then has its own line number, so no two names look the same.
-fn names_of(rows: [Row], looks: [Text]) -> List<Text> {
-  proved require looks.size == rows.size
-  claim result.size == rows.size
-
-  var uses = Map<Text, Int>()
-  for at, look in looks {
-    uses.increment(look)
-    uses.increment(numbered(look, rows[at].line))
-  }
-
-  List.filled_by(rows.size, at => {
-    row = rows[at]
-    if looks[at].is_empty() { return numbered("", row.line) }
-    if uses.get(looks[at]) == 1 { row.label } else { numbered(row.label, row.line) }
-  })
-}
-
-fn numbered(label: Str, line: Int) -> Text {
-  if label.is_empty() { "line {line}" } else { "{label} (line {line})" }
-}
-
-// What a reader sees of a label in a table, which replaces control characters. Names are only ever
-// compared by this.
-pub fn look_of(label: Text) -> Text {
-  // For speed, since in printable ASCII only the spacing can differ.
-  if label.bytes.all(byte => byte is ' '..='~') {
-    return if label.has(' ') { label.words().list().join(" ") } else { label }
-  }
-
-  var visible = ""
-  for char in unicode.format_table([[label]], []).chars {
-    if not unicode.is_default_ignorable(char) { visible.push_char(char) }
-  }
-
-  unicode.words(unicode.nfc(visible)).join(" ")
 }
 
 fn read_rows(text: Str, measures: Measures) -> List<Row> {
@@ -255,9 +203,9 @@ fn read_rows(text: Str, measures: Measures) -> List<Row> {
       cell.to_int() else fail BadBatch.bad_score(reader.line, headings[column], cell)
     })
 
-    // The first column labels the rows, unless it's a measure.
-    label = if columns.has(0) { "" } else { reader.row[0].trim() }
-    rows.push(Row { line: reader.line, label, scores })
+    // The first column names the rows, unless it's a measure.
+    given = if columns.has(0) { "" } else { reader.row[0].trim() }
+    rows.push(Row { entry: Entry(given, reader.line), scores })
   }
 
   rows

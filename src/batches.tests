@@ -5,14 +5,14 @@ fn batch_of(text: Str) -> Batch {
   parse("t.csv", text, measures.parse(["delay=10,cost=20"], []))
 }
 
-fn names(text: Str) -> List<Text> { batch_of(text).trials.map(trial => trial.name) }
+fn names(text: Str) -> List<Text> { batch_of(text).trials.map(trial => trial.name.shown()) }
 
 test "columns are found by name, and the others are ignored" {
   text = "\u{feff}design, cost ,note,delay\r\n\"a, b\", 5 ,ok,-1\r\n\r\nslow,1,,11"
   expect batch_of(text) == Batch {
     file: "t.csv",
-    trials: [Trial { name: "a, b", scores: [-1, 5], box: box(11, 15) }],
-    rejects: [Reject { name: "slow", scores: [11, 1], failed: ["delay"] }],
+    trials: [Trial { name: Name { given: "a, b" }, scores: [-1, 5], box: box(11, 15) }],
+    rejects: [Reject { name: Name { given: "slow" }, scores: [11, 1], failed: ["delay"] }],
   }
 }
 
@@ -36,8 +36,8 @@ test "the first column isn't a name, whichever measure it is" {
 
 test "names are trimmed, and are shared between trials and rejects" {
   batch = batch_of("name,delay,cost\n a ,1,2\na,11,2\n  ,11,2\na,3,4\n b,1,21\n")
-  expect batch.trials.map(trial => trial.name) == ["a (line 2)", "a (line 5)"]
-  expect batch.rejects.map(reject => reject.name) == ["a (line 3)", "line 4", "b"]
+  expect batch.trials.map(trial => trial.name.shown()) == ["a (line 2)", "a (line 5)"]
+  expect batch.rejects.map(reject => reject.name.shown()) == ["a (line 3)", "line 4", "b"]
 }
 
 test "a name can't be taken for the one that another row is given" {

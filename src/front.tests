@@ -15,6 +15,6 @@ test "a unique contribution is what the kept results lose without it" (points: L
 test "a tie on some measures doesn't save a result, but a tie on all of them does" {
   best = Point { scores: [1, 1, 1, 1] }
   kept = unbeaten(trials_of([Point { scores: [1, 1, 1, 2] }, best, best]))
-  expect kept.map(trial => trial.name) == ["t1", "t2"]
+  expect kept.map(trial => trial.name.shown()) == ["t1", "t2"]
   expect unique_volumes(kept).all(unique => unique.is_zero())
 }

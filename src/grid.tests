@@ -1,6 +1,7 @@
 // A slow model for the tests, which measures small results by listing the points that they cover.
 import ./batches { Batch, Trial }
 import ./boxes { Box }
+import ./row_names { Name }
 
 pub const worst = 4
 
@@ -14,7 +15,7 @@ pub fn trials_of(points: [Point]) -> List<Trial> {
   List.filled_by(points.size, at => {
     [a, b, c, d] = points[at].scores
     Trial {
-      name: "t{at}",
+      name: Name { given: "t{at}" },
       scores: [a, b, c, d],
       box: box(u64(worst - a), u64(worst - b), u64(worst - c), u64(worst - d)),
     }

@@ -1,15 +1,16 @@
 // Finds the result that --first names, and checks that it may be on the shortlist.
 import system
 import unicode
-import ./batches { Batch, Trial, look_of, trials_in }
+import ./batches { Batch, Trial, trials_in }
 import ./boxes { max_axes }
 import ./cells
+import ./row_names { Name, look_of }
 import ./shortlist { is_worth_picking }
 
 // Why the named result can't be the first pick.
 pub type Refusal =
   | missing
-  | renamed(batch: Text, offers: List<Text>)
+  | needs_line(batch: Text, offers: List<Text>)
   | unacceptable(batch: Text, on: List<Text>)
   | beaten(batch: Text, by: Text)
   | matched_in_use(by: Text)
@@ -20,7 +21,7 @@ pub Refusal is Shown {
   fn text(self) -> LogLine {
     match self {
       :missing => "no batch has a result of that name"
-      :renamed(batch, offers) =>
+      :needs_line(batch, offers) =>
         "in {batch} it needs a line number, as in {system.unquoted_line(offers.join(" or "))}"
       :unacceptable(batch, on) =>
         "its row in {batch} is unacceptable on {system.unquoted_line(on.join(", "))}"
@@ -32,15 +33,20 @@ pub Refusal is Shown {
   }
 }
 
-spec fn accepts(batch: Batch, name: Text) -> Bool {
-  any trial in batch.trials { look_of(trial.name) == look_of(name) }
+spec fn is_shown_as(row: Name, name: Text) -> Bool { look_of(row.shown()) == look_of(name) }
+
+// The row is shown under the name, or was given it in the file.
+spec fn goes_by(row: Name, name: Text) -> Bool {
+  is_shown_as(row, name) or (row.given != "" and look_of(row.given) == look_of(name))
 }
 
-// A row is shown under the name, or was given it in the file.
+spec fn accepts(batch: Batch, name: Text) -> Bool {
+  any trial in batch.trials { is_shown_as(trial.name, name) }
+}
+
 spec fn has_name(batch: Batch, name: Text) -> Bool {
-  accepts(batch, name)
-    or (any reject in batch.rejects { look_of(reject.name) == look_of(name) })
-    or any row in batch.renamed { look_of(row.label) == look_of(name) }
+  (any trial in batch.trials { goes_by(trial.name, name) })
+    or any reject in batch.rejects { goes_by(reject.name, name) }
 }
 
 spec fn is_earliest_with(name: Text, batches: [Batch], at: Int) -> Bool {
@@ -51,7 +57,7 @@ spec fn is_earliest_with(name: Text, batches: [Batch], at: Int) -> Bool {
 
 // The trial has this name, and is in the earliest batch in which any row does.
 pub spec fn is_meant_by(name: Text, trial: Trial, batches: [Batch]) -> Bool {
-  look_of(trial.name) == look_of(name) and any at, batch in batches {
+  is_shown_as(trial.name, name) and any at, batch in batches {
     is_earliest_with(name, batches, at) and batch.trials.has(trial)
   }
 }
@@ -66,24 +72,28 @@ pub fn find(name: Text, batches: [Batch]) -> Trial {
 
   wanted = look_of(name)
   for batch in batches {
-    if batch.trials.first_where(each => look_of(each.name) == wanted) is some(trial) {
+    if batch.trials.first_where(each => look_of(each.name.shown()) == wanted) is some(trial) {
       return trial
     }
 
-    if batch.rejects.first_where(each => look_of(each.name) == wanted) is some(reject) {
+    if batch.rejects.first_where(each => look_of(each.name.shown()) == wanted) is some(reject) {
       fail Refusal.unacceptable(batch.file, reject.failed)
     }
 
-    given = batch.renamed.filter(row => look_of(row.label) == wanted)
-    if not given.is_empty() {
-      // They're offered as a table prints them, since a message's escapes couldn't be typed back.
-      offers: List<Text> =
-        given.first_items(2).map(row => unicode.format_table([[row.name]], []).trim())
-      fail Refusal.renamed(batch.file, offers)
-    }
+    offers = offers_for(wanted, batch)
+    if not offers.is_empty() { fail Refusal.needs_line(batch.file, offers) }
   }
 
   fail Refusal.missing
+}
+
+// Returns the first two rows that were given a name with this look, but are shown with their lines.
+// They're written as a table prints them, since a message's escapes couldn't be typed back.
+fn offers_for(look: Text, batch: Batch) -> List<Text> {
+  var rows = batch.trials.filter_map(trial => (try trial.name.line_after(look), trial.name))
+    + batch.rejects.filter_map(reject => (try reject.name.line_after(look), reject.name))
+  rows.sort_by_int(((line, _)) => line)
+  rows.first_items(2).map(((_, name)) => unicode.format_table([[name.shown()]], []).trim())
 }
 
 // Naming a result doesn't let it off the rules that no pick is beaten, and each adds some volume.
@@ -94,12 +104,12 @@ pub fn check_worth_picking(trial: Trial, batches: [Batch], in_use: [Trial]) {
   proof cells.gains_unless_flat_or_held(trial.box, in_use.map(design => design.box), max_axes)
   for batch in batches {
     if batch.trials.first_where(other => other.box.beats(trial.box)) is some(winner) {
-      fail Refusal.beaten(batch.file, winner.name)
+      fail Refusal.beaten(batch.file, winner.name.shown())
     }
   }
 
   if in_use.first_where(other => other.box.contains(trial.box)) is some(design) {
-    fail Refusal.matched_in_use(design.name)
+    fail Refusal.matched_in_use(design.name.shown())
   }
 
   if trial.box.sides.has(0) { fail Refusal.no_volume }

@@ -41,7 +41,8 @@ fn rows_of(entries: File, batch: Batch) -> List<Row> {
   List.filled_by(entries.size, at => {
     trial = batch.trials.first_where(each => each.scores[1] == at)
     reject = batch.rejects.first_where(each => each.scores[1] == at)
-    Row { given: labels[entries[at].label], shown: trial?.name else reject?.name else "", trial }
+    name = trial?.name else reject?.name else never
+    Row { given: labels[entries[at].label], shown: name.shown(), trial }
   })
 }
 
@@ -90,7 +91,9 @@ test "two names match exactly when they look alike, as they do within a file" (l
         expect is_match == (as_seen(typed) == as_seen(given))
 
         both = batches.parse("f0", "name,file,row\n{given},0,0\n{typed},0,1\n", limits())
-        if is_match { expect both.trials[0].name == "{given.trim()} (line 2)" }
+        if is_match {
+          expect both.trials[0].name.shown() == "{given.trim()} (line 2)"
+        }
       }
     }
   }

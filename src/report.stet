@@ -6,6 +6,7 @@ import ./comparison { Offer }
 import ./front { Beaten, Kept }
 import ./measures { Measures }
 import ./named { Refusal }
+import ./row_names { Name }
 import ./shortlist as picking { Percent, Pick }
 
 pub fn volume(batch: Batch, measures: Measures) -> Text {
@@ -43,7 +44,7 @@ fn beaten_table(beaten: [Beaten], kept: [Kept], measures: Measures) -> Text {
 
   var table = Table.of_results("beaten", measures, ["by"], :left)
   for each in beaten {
-    table.add_result(each.trial.name, each.trial.scores, [kept[each.winner].trial.name])
+    table.add_result(each.trial.name, each.trial.scores, [kept[each.winner].trial.name.shown()])
   }
 
   table.text()
@@ -154,7 +155,7 @@ fn replaced_table(replaced: [Beaten], picks: [Pick], batches: [Batch], measures:
   var table = Table.of_results("replaced", measures, ["by"] + batch_heading(batches), :left)
   for each in replaced {
     winner = picks[each.winner]
-    by = [winner.trial.name] + batch_cell(winner, batches)
+    by = [winner.trial.name.shown()] + batch_cell(winner, batches)
     table.add_result(each.trial.name, each.trial.scores, by)
   }
 
@@ -228,8 +229,8 @@ fn Table.of_results(
   Table { rows: [headings], alignments }
 }
 
-fn Table.add_result(edit self, name: Text, scores: [Int], extras: [Text], labels: [Text] = []) {
-  @rows.push([name] + labels + scores.map(score => "{score}") + extras)
+fn Table.add_result(edit self, name: Name, scores: [Int], extras: [Text], labels: [Text] = []) {
+  @rows.push([name.shown()] + labels + scores.map(score => "{score}") + extras)
 }
 
 // A table that has only its headings is left out.
