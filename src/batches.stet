@@ -2,7 +2,7 @@
 import csv
 import system
 import ./boxes { Box }
-import ./measures { Measures, are_failed_by, box_of, failed_by, is_acceptable }
+import ./measures { Failures, Measures, are_failures_of, box_of, failures_of, is_acceptable }
 import ./row_names { Entry, Name, Roster }
 
 // Scores are in the order of the measures.
@@ -10,8 +10,8 @@ pub data Trial { name: Name, scores: List<Int>, box: Box }
 
 pub fn boxes_of(trials: [Trial]) -> List<Box> { trials.map(trial => trial.box) }
 
-// A result that's past the worst acceptable score on the measures in `failed`, and so has no box.
-pub data Reject { name: Name, scores: List<Int>, failed: List<Text> }
+// A result that's past the worst acceptable point, and so has no box.
+pub data Reject { name: Name, scores: List<Int>, failures: Failures }
 
 // `file` is the name of the batch's file, as it was typed. Each row is in just one of the lists,
 // which are in the order of the file.
@@ -111,7 +111,7 @@ pub spec fn is_batch_of(batch: Batch, rows: [List<Int>], measures: Measures) -> 
   batch.trials.map(trial => trial.scores) == rows.filter(row => is_acceptable(measures, row))
     and batch.rejects.map(reject => reject.scores)
       == rows.filter(row => not is_acceptable(measures, row))
-    and batch.rejects.all(reject => are_failed_by(reject.failed, measures, reject.scores))
+    and batch.rejects.all(reject => are_failures_of(reject.failures, measures, reject.scores))
     and batch.trials.size + batch.rejects.size == rows.size
     and every trial in batch.trials { is_scored(trial, measures) }
 }
@@ -147,8 +147,8 @@ fn batch_of_rows(file: Str, take rows: List<Row>, measures: Measures) -> Batch {
     if box_of(measures, row.scores) is some(box) {
       batch.trials.push(Trial { name, scores: row.scores, box })
     } else {
-      failed = failed_by(measures, row.scores)
-      batch.rejects.push(Reject { name, scores: row.scores, failed })
+      failures = failures_of(measures, row.scores)
+      batch.rejects.push(Reject { name, scores: row.scores, failures })
     }
   }
 

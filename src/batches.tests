@@ -12,7 +12,13 @@ test "columns are found by name, and the others are ignored" {
   expect batch_of(text) == Batch {
     file: "t.csv",
     trials: [Trial { name: Name { given: "a, b" }, scores: [-1, 5], box: box(11, 15) }],
-    rejects: [Reject { name: Name { given: "slow" }, scores: [11, 1], failed: ["delay"] }],
+    rejects: [
+      Reject {
+        name: Name { given: "slow" },
+        scores: [11, 1],
+        failures: Failures { marks: [true, false, false, false] },
+      },
+    ],
   }
 }
 

@@ -41,23 +41,33 @@ pub fn box_of(measures: Measures, scores: [Int]) -> Box? {
   Box { sides }
 }
 
-pub spec fn are_failed_by(names: [Text], measures: Measures, scores: [Int]) -> Bool {
-  scores.size == measures.size
-    and names
-      == range_list(0, measures.size)
-        .filter(axis => not is_no_worse(measures[axis], scores[axis], measures[axis].worst))
-        .map(axis => measures[axis].name)
+// Marks the measures on which a result is past the worst. A list of their names would be slow to
+// make for each row of a long file.
+pub data Failures { marks: [Bool; max_axes] }
+
+pub spec fn are_failures_of(failures: Failures, measures: Measures, scores: [Int]) -> Bool {
+  scores.size == measures.size and every axis, measure in measures {
+    failures.marks[axis] == not is_no_worse(measure, scores[axis], measure.worst)
+  }
 }
 
-// Returns the names of the measures on which these scores are past the worst.
-pub fn failed_by(measures: Measures, scores: [Int]) -> List<Text> {
+pub fn failures_of(measures: Measures, scores: [Int]) -> Failures {
   require scores.size == measures.size
-  claim result.is_empty() == is_acceptable(measures, scores)
-  claim are_failed_by(result, measures, scores)
+  claim are_failures_of(result, measures, scores)
+  claim result.names(measures).is_empty() == is_acceptable(measures, scores)
+
+  var marks = [false; max_axes]
+  for axis, measure in measures { marks[axis] = measure.margin(scores[axis]) is none }
+  Failures { marks }
+}
+
+pub fn Failures.names(self, measures: Measures) -> List<Text> {
+  claim result
+    == range_list(0, measures.size).filter(axis => @marks[axis]).map(axis => measures[axis].name)
 
   var names = List<Text>()
   for axis, measure in measures {
-    if measure.margin(scores[axis]) is none { names.push(measure.name) }
+    if @marks[axis] { names.push(measure.name) }
   }
 
   names

@@ -4,6 +4,7 @@ import unicode
 import ./batches { Batch, Trial, trials_in }
 import ./boxes { max_axes }
 import ./cells
+import ./measures { Measures }
 import ./row_names { Name, look_of }
 import ./shortlist { is_worth_picking }
 
@@ -63,7 +64,7 @@ pub spec fn is_meant_by(name: Text, trial: Trial, batches: [Batch]) -> Bool {
 }
 
 // Looks no further than the earliest batch that has the name, even if it's refused there.
-pub fn find(name: Text, batches: [Batch]) -> Trial {
+pub fn find(name: Text, batches: [Batch], measures: Measures) -> Trial {
   claim succeeds
     == any at, batch in batches { is_earliest_with(name, batches, at) and accepts(batch, name) }
   claim if succeeds {
@@ -77,7 +78,7 @@ pub fn find(name: Text, batches: [Batch]) -> Trial {
     }
 
     if batch.rejects.first_where(each => look_of(each.name.shown()) == wanted) is some(reject) {
-      fail Refusal.unacceptable(batch.file, reject.failed)
+      fail Refusal.unacceptable(batch.file, reject.failures.names(measures))
     }
 
     offers = offers_for(wanted, batch)

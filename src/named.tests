@@ -1,5 +1,4 @@
 import ./spellings { Label, Piece, as_seen, as_typed }
-import ./measures
 
 // Some of these look alike, and some are what a row with another of them is shown as.
 const labels: List<Text> = [
@@ -24,7 +23,7 @@ type File = List<Entry> where it.size <= 4
 // `given` is the row's name in its file, and `shown` is its name in the tables.
 data Row { given: Text, shown: Text, trial: Trial? }
 
-fn limits() -> measures.Measures { measures.parse(["file=9,row=9"], []) }
+fn limits() -> Measures { measures.parse(["file=9,row=9"], []) }
 
 // A row's scores say where it is, so that it can be found without going by its name.
 fn batch_of(entries: File, file: Int) -> Batch {
@@ -65,7 +64,7 @@ fn expected(typed: Str, files: [List<Row>]) -> Text {
 }
 
 fn found(name: Text, all: [Batch]) -> Text {
-  trial = find(name, all) catch e { return "{e}" }
+  trial = find(name, all, limits()) catch e { return "{e}" }
   "picks {trial.scores}"
 }
 

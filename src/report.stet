@@ -53,7 +53,7 @@ fn beaten_table(beaten: [Beaten], kept: [Kept], measures: Measures) -> Text {
 fn reject_table(rejects: [Reject], measures: Measures) -> Text {
   var table = Table.of_results("unacceptable", measures, ["on"], :left)
   for reject in rejects {
-    table.add_result(reject.name, reject.scores, [reject.failed.join(", ")])
+    table.add_result(reject.name, reject.scores, [reject.failures.names(measures).join(", ")])
   }
 
   table.text()
@@ -79,7 +79,7 @@ pub fn shortlist(
   }
 
   built: [Trial] = in_use?.trials else []
-  first = first_name.map(name => named.find(name, batches))
+  first = first_name.map(name => named.find(name, batches, measures))
   if first is some(trial) { named.check_worth_picking(trial, batches, built) }
   picking.Summary { picks, replaced, already, covered, total, is_reached } =
     picking.summarize(batches, built, count, until else 100, first)
