@@ -247,7 +247,7 @@ The tests run all three commands on generated batches, and compare all that they
 padding, with a model that lists every cell (src/model.tests). Those have up to 12 rows and two to
 four measures, any of which may be maximized. `compare` gets two to four of them and `shortlist` one
 to four, with awkward file names that may repeat, and with or without designs in use and a target.
-Each row of one or two batches is also tried as `--first`, and src/named.tests tries it on generated
+Each row of one or two batches is also tried as `--first`, and src/first_pick.tests tries it on generated
 files whose names repeat or look alike.
 Names and line numbers are checked on generated files with empty lines and cells that span lines.
 Fixed examples check the padding, and test/large.py checks batches of hundreds against a formula and

@@ -4,7 +4,8 @@ must only panic explicitly
 import cli
 import io
 import system
-import ./batches { Batch }
+import ./batches { Batch, Trial }
+import ./first_pick
 import ./measures { Measures }
 import ./report
 import ./shortlist { Percent }
@@ -110,15 +111,39 @@ fn repeats(option: Str, args: [Text]) -> Bool {
   options.count(arg => arg.cut('=').0 == option) > 1
 }
 
+fn pick(
+  wanted: Shortlist,
+  offered: [Batch],
+  in_use: [Trial],
+  measures: Measures,
+) -> shortlist.Summary {
+  claim terminates
+  claim if wanted.first is none { succeeds }
+
+  count = wanted.count else if wanted.until is none { default_count } else { system.no_limit }
+  percent = wanted.until else 100
+  name = wanted.first else return shortlist.summarize(offered, in_use, count, percent)
+  first_pick.summarize(name, offered, in_use, measures, count, percent) catch e {
+    fail BadInput { message: "can't put {system.unquoted_line(name)} first: {e}" }
+  }
+}
+
 fn run(command: Command, measures: Measures) -> Text {
   claim before report.compare(offered, _) {
     command is :compare(files) and files_of(offered) == names_among(files, files.size)
   }
 
-  claim before report.shortlist(offered, _, _, _, _, _) {
+  claim before report.shortlist(_, offered, _, _, _) {
     command is :shortlist(wanted)
       and files_of(offered)
         == names_among(wanted.files, wanted.files.size).filter(name => wanted.have?.text() != name)
+  }
+
+  // Nobody is handed a list that doesn't start with the design that they promised.
+  claim before report.shortlist(figures, offered, _, _, _) {
+    if command is :shortlist(wanted) and wanted.first is some(name) {
+      first_pick.starts_with(name, figures, offered)
+    }
   }
 
   match command {
@@ -126,11 +151,8 @@ fn run(command: Command, measures: Measures) -> Text {
     :shortlist(wanted) => {
       offered = read_batches(batch_files(wanted.files, wanted.have), measures)
       in_use = wanted.have.map(file => read_batch(file, measures))
-      count = wanted.count else if wanted.until is none { default_count } else { system.no_limit }
-      report.shortlist(offered, in_use, measures, count, wanted.until, wanted.first) catch e {
-        name = system.unquoted_line(wanted.first else never)
-        fail BadInput { message: "can't put {name} first: {e}" }
-      }
+      figures = pick(wanted, offered, in_use?.trials else [], measures)
+      report.shortlist(figures, offered, in_use, wanted.until, measures)
     }
     :compare(files) => report.compare(read_batches(without_repeats(files), measures), measures)
   }

@@ -1,11 +1,10 @@
 // What each command prints.
 import big { Integer }
 import unicode
-import ./batches { Batch, Reject, Trial, trials_in }
+import ./batches { Batch, Reject, trials_in }
 import ./comparison { Offer }
 import ./front { Beaten, Kept }
 import ./measures { Measures }
-import ./named { Refusal }
 import ./row_names { Name }
 import ./shortlist as picking { Percent, Pick }
 
@@ -60,31 +59,17 @@ fn reject_table(rejects: [Reject], measures: Measures) -> Text {
 }
 
 pub fn shortlist(
+  figures: picking.Summary,
   batches: [Batch],
   in_use: Batch?,
-  measures: Measures,
-  count: Int,
   until: Percent?,
-  first_name: Text?,
+  measures: Measures,
 ) -> Text {
-  require count >= 1
+  proved require picking.is_drawn_from(figures, batches)
   claim terminates
-  claim if first_name is none { succeeds }
+  claim before pick_table(listed, _, _, _) { listed == figures.picks }
 
-  // Nobody is handed a list that doesn't start with the design that they promised.
-  claim before pick_table(picks, _, _, _) {
-    if first_name is some(name) {
-      picks.size > 0 and named.is_meant_by(name, picks[0].trial, batches)
-    }
-  }
-
-  built: [Trial] = in_use?.trials else []
-  first = first_name.map(name => named.find(name, batches, measures))
-  if first is some(trial) { named.check_worth_picking(trial, batches, built) }
-  picking.Summary { picks, replaced, already, covered, total, is_reached } =
-    picking.summarize(batches, built, count, until else 100, first)
-  if first is not none and picks.is_empty() { fail Refusal.target_reached }
-
+  picking.Summary { picks, replaced, already, covered, total, is_reached } = figures
   rows = row_count(batches)
   var summary = """
     shortlist: {picks.size} of {rows} {if rows == 1 { "result" } else { "results" }}

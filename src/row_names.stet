@@ -9,10 +9,9 @@ pub fn Name.shown(self) -> Text {
   if @line is some(line) { numbered(@given, line) } else { @given }
 }
 
-// Returns the line number that's shown after the given name, if that name has this look.
-pub fn Name.line_after(self, look: Text) -> Int? {
-  line = try @line
-  if @given != "" and look_of(@given) == look { line } else { none }
+// True if the given name has this look, and is shown with a line number after it.
+pub fn Name.is_numbered_as(self, look: Text) -> Bool {
+  @line is not none and @given != "" and look_of(@given) == look
 }
 
 fn numbered(given: Str, line: Int) -> Text {

@@ -24,6 +24,13 @@ pub data Summary {
   is_reached: Bool,        // whether `covered` is some volume, and at least the target
 }
 
+// The picks are among the batches' results, and the other figures fit the picks.
+pub spec fn is_drawn_from(summary: Summary, batches: [Batch]) -> Bool {
+  (every pick in summary.picks {
+    trials_in(batches).has(pick.trial) and 0 <= pick.covered.value() <= summary.total.value()
+  }) and every each in summary.replaced { each.winner < summary.picks.size }
+}
+
 pub type Percent = Int where 1 <= it <= 100
 
 // The share of the total at which picking stops.

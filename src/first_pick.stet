@@ -1,4 +1,4 @@
-// Finds the result that --first names, and checks that it may be on the shortlist.
+// Starts a shortlist with the result that --first names. Every refusal of that name is made here.
 import system
 import unicode
 import ./batches { Batch, Trial, trials_in }
@@ -6,7 +6,7 @@ import ./boxes { max_axes }
 import ./cells
 import ./measures { Measures }
 import ./row_names { Name, look_of }
-import ./shortlist { is_worth_picking }
+import ./shortlist { Percent, Summary, is_worth_picking }
 
 // Why the named result can't be the first pick.
 pub type Refusal =
@@ -34,6 +34,31 @@ pub Refusal is Shown {
   }
 }
 
+// Works out the figures for a shortlist that starts with the named result, or fails with a Refusal.
+pub fn summarize(
+  name: Text,
+  batches: [Batch],
+  in_use: [Trial],
+  measures: Measures,
+  count: Int,
+  percent: Percent,
+) -> Summary {
+  require count >= 1
+  claim if succeeds { starts_with(name, result, batches) }
+
+  first = find(name, batches, measures)
+  check_worth_picking(first, batches, in_use)
+  summary = shortlist.summarize(batches, in_use, count, percent, first)
+
+  // This comes last, since it takes the total volume, which is too slow to measure twice.
+  if summary.picks.is_empty() { fail Refusal.target_reached }
+  summary
+}
+
+pub spec fn starts_with(name: Text, summary: Summary, batches: [Batch]) -> Bool {
+  summary.picks.size > 0 and is_meant_by(name, summary.picks[0].trial, batches)
+}
+
 spec fn is_shown_as(row: Name, name: Text) -> Bool { look_of(row.shown()) == look_of(name) }
 
 // The row is shown under the name, or was given it in the file.
@@ -57,14 +82,14 @@ spec fn is_earliest_with(name: Text, batches: [Batch], at: Int) -> Bool {
 }
 
 // The trial has this name, and is in the earliest batch in which any row does.
-pub spec fn is_meant_by(name: Text, trial: Trial, batches: [Batch]) -> Bool {
+spec fn is_meant_by(name: Text, trial: Trial, batches: [Batch]) -> Bool {
   is_shown_as(trial.name, name) and any at, batch in batches {
     is_earliest_with(name, batches, at) and batch.trials.has(trial)
   }
 }
 
 // Looks no further than the earliest batch that has the name, even if it's refused there.
-pub fn find(name: Text, batches: [Batch], measures: Measures) -> Trial {
+fn find(name: Text, batches: [Batch], measures: Measures) -> Trial {
   claim succeeds
     == any at, batch in batches { is_earliest_with(name, batches, at) and accepts(batch, name) }
   claim if succeeds {
@@ -72,7 +97,9 @@ pub fn find(name: Text, batches: [Batch], measures: Measures) -> Trial {
   }
 
   wanted = look_of(name)
-  for batch in batches {
+  for at, batch in batches {
+    invariant every earlier in 0..at { not has_name(batches[earlier], name) }
+
     if batch.trials.first_where(each => look_of(each.name.shown()) == wanted) is some(trial) {
       return trial
     }
@@ -81,24 +108,25 @@ pub fn find(name: Text, batches: [Batch], measures: Measures) -> Trial {
       fail Refusal.unacceptable(batch.file, reject.failures.names(measures))
     }
 
-    offers = offers_for(wanted, batch)
-    if not offers.is_empty() { fail Refusal.needs_line(batch.file, offers) }
+    numbered = batch.trials.filter(each => each.name.is_numbered_as(wanted)).map(each => each.name)
+      + batch.rejects.filter(each => each.name.is_numbered_as(wanted)).map(each => each.name)
+    if not numbered.is_empty() { fail Refusal.needs_line(batch.file, offers_from(numbered)) }
   }
 
   fail Refusal.missing
 }
 
-// Returns the first two rows that were given a name with this look, but are shown with their lines.
-// They're written as a table prints them, since a message's escapes couldn't be typed back.
-fn offers_for(look: Text, batch: Batch) -> List<Text> {
-  var rows = batch.trials.filter_map(trial => (try trial.name.line_after(look), trial.name))
-    + batch.rejects.filter_map(reject => (try reject.name.line_after(look), reject.name))
-  rows.sort_by_int(((line, _)) => line)
-  rows.first_items(2).map(((_, name)) => unicode.format_table([[name.shown()]], []).trim())
+// Offers the first two of these rows as a table prints them, since a message's escapes couldn't be
+// typed back.
+fn offers_from(take rows: List<Name>) -> List<Text> {
+  proved require every row in rows { row.line is not none }
+
+  rows.sort_by_int(row => row.line else never)
+  rows.first_items(2).map(row => unicode.format_table([[row.shown()]], []).trim())
 }
 
 // Naming a result doesn't let it off the rules that no pick is beaten, and each adds some volume.
-pub fn check_worth_picking(trial: Trial, batches: [Batch], in_use: [Trial]) {
+fn check_worth_picking(trial: Trial, batches: [Batch], in_use: [Trial]) {
   proved require trials_in(batches).has(trial)
   claim succeeds == is_worth_picking(trial, trials_in(batches), in_use)
 
