@@ -154,15 +154,16 @@ fn offered_alone(ours: [Trial], rivals: [Trial]) -> List<Offer> {
     cells.gain(trial.box, rival_boxes, max_axes) == cells_of(rivals + [trial]) - cells_of(rivals)
   }
 
-  gains = gains_of(boxes_of(unmatched), rival_boxes)
+  gains = gains_of(unmatched, rival_boxes)
   unmatched.map(trial => Offer { trial, adds: gains.get(trial.box) else never })
 }
 
-// Returns what each box, by itself, adds to the rivals. A box that repeats is measured once.
-fn gains_of(boxes: [Box], rivals: [Box]) -> Map<Box, Integer> {
-  claim every box in boxes {
-    result.get(box) is some(adds) and adds.value() == cells.gain(box, rivals, max_axes)
+// Returns what each trial's box, by itself, adds to the rivals.
+fn gains_of(trials: [Trial], rivals: [Box]) -> Map<Box, Integer> {
+  claim every trial in trials {
+    result.get(trial.box) is some(adds) and adds.value() == cells.gain(trial.box, rivals, max_axes)
   }
 
-  Map.of_pairs(parallel.map(Set.of(boxes).keys(), box => (box, volume.added(box, rivals))))
+  groups = ties.groups(trials)
+  Map.of_pairs(parallel.map(groups, group => (group.box, volume.added(group.box, rivals))))
 }

@@ -7,7 +7,7 @@ import ./batches { Batch, Trial, boxes_of, is_batch_of }
 import ./boxes { Box, max_axes }
 import ./cells
 import ./measures { Measures }
-import ./ties
+import ./ties { Group, are_groups_of }
 import ./volume
 
 pub spec fn is_beaten(trial: Trial, trials: [Trial]) -> Bool {
@@ -55,7 +55,8 @@ spec fn are_unbeaten_boxes(best: [Box], trials: [Trial]) -> Bool {
     }
 }
 
-// Tied trials give just one box, so they don't lengthen the search.
+// The search for the front. It skips a tied trial just as it does a beaten one, so it's no slower
+// for ties, and needn't group them first.
 fn unbeaten_boxes(trials: [Trial]) -> List<Box> {
   claim are_unbeaten_boxes(result, trials)
 
@@ -157,11 +158,11 @@ pub fn beaten_by(kept: [Trial], trials: [Trial]) -> List<Beaten> {
   claim result.map(each => each.trial) == trials.filter(trial => is_beaten(trial, kept))
   claim every each in result { has_first_winner(each, kept) }
 
-  firsts = ties.firsts(kept)
+  groups = ties.groups(kept)
   var beaten = List<Beaten>()
   for trial in trials {
-    if firsts.first_where(at => kept[at].box.beats(trial.box)) is some(winner) {
-      beaten.push(Beaten { trial, winner })
+    if groups.first_where(group => group.box.beats(trial.box)) is some(winners) {
+      beaten.push(Beaten { trial, winner: winners.first })
     }
   }
 
@@ -177,16 +178,23 @@ pub fn unique_volumes(trials: [Trial]) -> List<Integer> {
   }
 
   boxes = boxes_of(trials)
-  counts = ties.counts(boxes)
-  different = counts.keys()
+  groups = ties.groups(trials)
+  different = groups.map(group => group.box)
+  tied = Set.of(groups.filter(group => group.has_several).map(group => group.box))
+  proof groups_mark_the_ties(groups, trials, boxes, different)
+  prove every box: Box {
+    tied.has(box) == any group in groups { group.has_several and group.box == box }
+  }
+
   prove every at in 0..trials.size {
-    unique_cells(boxes[at], boxes, different) == cells_of(trials) - cells_of(trials.without(at))
+    unique_cells(boxes[at], tied.has(boxes[at]), different)
+      == cells_of(trials) - cells_of(trials.without(at))
   } by {
-    unique_is_lost(trials, boxes, different, at)
+    unique_is_lost(trials, boxes, different, at, tied.has(boxes[at]))
   }
 
   parallel.filled_by(boxes.size, at => {
-    if counts.get(boxes[at]) != 1 { return Integer.from_int(0) }
+    if tied.has(boxes[at]) { return Integer.from_int(0) }
     volume.added(boxes[at], different.filter(other => other != boxes[at]))
   })
 }

@@ -24,21 +24,36 @@ proof fn more_rows_cover_as_much(
   matching_covers_as_much(before.trials, after.trials)
 }
 
-spec fn unique_cells(box: Box, boxes: [Box], different: [Box]) -> Int {
-  if boxes.count_of(box) != 1 { return 0 }
+spec fn unique_cells(box: Box, is_tied: Bool, different: [Box]) -> Int {
+  if is_tied { return 0 }
   cells.gain(box, different.filter(other => other != box), max_axes)
 }
 
-proof fn unique_is_lost(trials: [Trial], boxes: [Box], different: [Box], at: Int) {
+proof fn groups_mark_the_ties(groups: [Group], trials: [Trial], boxes: [Box], different: [Box]) {
+  require are_groups_of(groups, trials), boxes == trials.map(trial => trial.box)
+  require different == groups.map(group => group.box)
+  claim every box: Box { different.has(box) == boxes.has(box) }
+  claim every at, box in boxes {
+    comes_again(boxes, at) == any group in groups { group.has_several and group.box == box }
+  }
+}
+
+spec fn comes_again(boxes: [Box], at: Int) -> Bool {
+  0 <= at < boxes.size and any other, box in boxes { other != at and box == boxes[at] }
+}
+
+proof fn unique_is_lost(trials: [Trial], boxes: [Box], different: [Box], at: Int, is_tied: Bool) {
   require 0 <= at < trials.size, boxes == trials.map(trial => trial.box)
   require every box: Box { different.has(box) == boxes.has(box) }
-  claim unique_cells(boxes[at], boxes, different) == cells_of(trials) - cells_of(trials.without(at))
+  require is_tied == comes_again(boxes, at)
+  claim unique_cells(boxes[at], is_tied, different)
+    == cells_of(trials) - cells_of(trials.without(at))
 
   box = boxes[at]
   others = boxes[..at] + boxes[at + 1..]
   prove others == trials.without(at).map(trial => trial.box)
   prove boxes == boxes[..at] + [box] + boxes[at + 1..]
-  prove boxes.count_of(box) == others.count_of(box) + 1
+  prove is_tied == others.has(box)
   if others.has(box) {
     cells.same_cover(others, boxes, max_axes)
   } else {
