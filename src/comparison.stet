@@ -7,7 +7,7 @@ import ./batches { Batch, Trial, boxes_of, pooled, trials_in }
 import ./boxes { Box, max_axes }
 import ./cells
 import ./front { cells_of, front_of, is_beaten, is_matched, matching_covers_as_much }
-import ./ties { stand_for, without_ties }
+import ./ties { are_first_of_each_tie, without_ties }
 import ./volume
 
 // `adds` is what the trial, by itself, would add to the other batches.
@@ -64,7 +64,7 @@ fn standings_of(batches: [Batch]) -> List<Standing> {
   }
 
   // A beaten or tied rival makes no difference, so each batch drops its own before it's pooled.
-  fronts = batches.map(batch => as_rival(batch))
+  fronts = batches.map(batch => front.unbeaten_without_ties(batch.trials))
   var standings = List<Standing>()
   for at, batch in batches {
     found = standing(batch.trials, rivals_of(fronts, at))
@@ -72,7 +72,7 @@ fn standings_of(batches: [Batch]) -> List<Standing> {
     proof only_the_best_rivals_matter(
       found,
       batch.trials,
-      trials_in(fronts.without(at)),
+      joined(fronts.without(at)),
       trials_in(batches.without(at)),
     )
     standings.push(found)
@@ -81,18 +81,14 @@ fn standings_of(batches: [Batch]) -> List<Standing> {
   standings
 }
 
-fn as_rival(batch: Batch) -> Batch {
-  claim match_each_other(result.trials, batch.trials)
+spec fn joined(lists: [List<Trial>]) -> [Trial] { lists.flat_map(trials => trials) }
 
-  Batch { file: batch.file, trials: without_ties(front.unbeaten(batch.trials)), rejects: [] }
-}
+// Returns the trials of every list but the one at `ours`.
+fn rivals_of(lists: [List<Trial>], ours: Size) -> List<Trial> {
+  require ours < lists.size
+  claim result == joined(lists.without(ours))
 
-// Returns the trials of every batch but the one at `ours`.
-fn rivals_of(batches: [Batch], ours: Size) -> List<Trial> {
-  require ours < batches.size
-  claim result == trials_in(batches.without(ours))
-
-  pooled(batches[..ours]) + pooled(batches[ours + 1..])
+  lists[..ours].flat_map(trials => trials) + lists[ours + 1..].flat_map(trials => trials)
 }
 
 spec fn is_standing(standing: Standing, ours: [Trial], rivals: [Trial]) -> Bool {

@@ -1,4 +1,4 @@
-import ./grid { Point, batch_of, count_cells, is_no_worse, trials_of }
+import ./grid { Point, count_cells, is_no_worse, trials_of }
 
 test "a batch's standing matches a count of cells" (
   a: List<Point>,
@@ -8,8 +8,8 @@ test "a batch's standing matches a count of cells" (
   ours = trials_of(a)
   rivals = trials_of(b + c)
   at = each(0..3)
-  var all = [b, c].map(points => batch_of(trials_of(points)))
-  all.insert(at, batch_of(ours))
+  var all = [b, c].map(points => trials_of(points))
+  all.insert(at, ours)
 
   var offers = List<Offer>()
   for trial in ours {
@@ -26,7 +26,7 @@ test "a batch's standing matches a count of cells" (
 }
 
 test "a batch offers nothing over a copy of itself" (points: List<Point>) {
-  batch = batch_of(trials_of(points))
-  found = standing(batch.trials, rivals_of([batch, batch], each(0, 1)))
+  ours = trials_of(points)
+  found = standing(ours, rivals_of([ours, ours], each(0, 1)))
   expect found.alone.is_zero() and found.offers.is_empty()
 }

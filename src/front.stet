@@ -7,7 +7,7 @@ import ./batches { Batch, Trial, boxes_of, is_batch_of }
 import ./boxes { Box, max_axes }
 import ./cells
 import ./measures { Measures }
-import ./ties { Group, are_groups_of }
+import ./ties { Group, are_first_of_each_tie, are_groups_of }
 import ./volume
 
 pub spec fn is_beaten(trial: Trial, trials: [Trial]) -> Bool {
@@ -41,6 +41,21 @@ pub fn unbeaten(trials: [Trial]) -> List<Trial> {
   proof boxes_mark_the_front(boxes, trials)
   proof filter_same(trials, trial => best.has(trial.box), trial => not is_beaten(trial, trials))
   trials.filter(trial => best.has(trial.box))
+}
+
+// Nothing beats any of `few`, and between them they match all of `trials`. That's true of the whole
+// front, and stays true if ties are left out of it.
+pub spec fn spans_front(few: [Trial], trials: [Trial]) -> Bool {
+  (every trial in few { trials.has(trial) and not is_beaten(trial, trials) })
+    and every trial in trials { is_matched(trial, few) }
+}
+
+// Keeps the first trial with each unbeaten box. The rest would only slow a measurement.
+pub fn unbeaten_without_ties(trials: [Trial]) -> List<Trial> {
+  claim are_first_of_each_tie(result, front_of(trials))
+  claim spans_front(result, trials) and spans_front(front_of(trials), trials)
+
+  ties.without_ties(unbeaten(trials))
 }
 
 spec fn are_unbeaten_boxes(best: [Box], trials: [Trial]) -> Bool {

@@ -7,9 +7,10 @@ import ./boxes { Box, max_axes }
 import ./cells
 import ./front {
   Beaten, cells_of, front_of, has_first_winner, is_beaten, is_matched, matching_covers_as_much,
+  spans_front,
 }
 import ./measures { Measures, is_acceptable, scores_beat }
-import ./ties { stand_for, without_ties }
+import ./ties { are_first_of_each_tie }
 import ./volume
 
 // `covered` is the volume of this pick together with those before it and the designs in use.
@@ -155,18 +156,16 @@ pub fn summarize(
   claim result.replaced.map(each => each.trial) == in_use.filter(trial => is_beaten(trial, winners))
   claim every each in result.replaced { has_first_winner(each, winners) }
 
-  // A result that's beaten, or tied with an earlier one, would only slow each measurement.
-  all_kept = unbeaten_in(batches)
-  kept = without_ties(all_kept)
-  base = without_ties(front.unbeaten(in_use))
+  kept = contenders_in(batches)
+  base = front.unbeaten_without_ties(in_use)
   already = volume.union(boxes_of(base))
   target = Target { percent, total: volume.union(boxes_of(base + kept)) }
   picks = choose(kept, base, already, count, target, first)
   covered = covered_by(picks, already)
   proof only_the_best_in_use_matter(picks, kept, base, in_use, first)
-  proof later_ties_never_win(picks, kept, all_kept, in_use, first)
-  proof best_of_the_front_is_best(picks, all_kept, trials_in(batches), in_use, first)
-  proof picks_are_new(picks, all_kept, in_use, first)
+  proof later_ties_never_win(picks, kept, front_of(trials), in_use, first)
+  proof best_of_the_front_is_best(picks, front_of(trials), trials_in(batches), in_use, first)
+  proof picks_are_new(picks, front_of(trials), in_use, first)
   proof fronts_cover_as_much(base, in_use, kept, trials_in(batches))
   proof picks_cover_no_more(picks, kept, base)
   Summary {
@@ -179,12 +178,15 @@ pub fn summarize(
   }
 }
 
-// Pooling copies every result, which a single batch can do without.
-fn unbeaten_in(batches: [Batch]) -> List<Trial> {
-  claim result == front_of(trials_in(batches))
-  claim is_front(result, trials_in(batches))
+// A result that's beaten, or tied with an earlier one, is never the best one to pick.
+fn contenders_in(batches: [Batch]) -> List<Trial> {
+  spec trials = trials_in(batches)
+  claim are_first_of_each_tie(result, front_of(trials))
+  claim spans_front(result, trials) and spans_front(front_of(trials), trials)
 
-  if batches is [only] { front.unbeaten(only.trials) } else { front.unbeaten(pooled(batches)) }
+  // Pooling copies every result, which a single batch can do without.
+  if batches is [only] { return front.unbeaten_without_ties(only.trials) }
+  front.unbeaten_without_ties(pooled(batches))
 }
 
 // Finds the batch that a pick came from. If several have that very result, the first won the tie.

@@ -48,13 +48,13 @@ pub spec fn are_groups_of(groups: [Group], trials: [Trial]) -> Bool {
 
 // Keeps the first trial of each group.
 pub fn without_ties(trials: [Trial]) -> List<Trial> {
-  claim stand_for(result, trials)
+  claim are_first_of_each_tie(result, trials)
 
   groups(trials).map(group => trials[group.first])
 }
 
 // Each of `few` is one of `trials`, and every trial before it is tied with an earlier one of `few`.
-pub spec fn stand_for(few: [Trial], trials: [Trial]) -> Bool {
+pub spec fn are_first_of_each_tie(few: [Trial], trials: [Trial]) -> Bool {
   (every trial in trials {
     any each in few { each.box == trial.box }
   })

@@ -12,17 +12,17 @@ proof fn same_volume(a: [Trial], b: [Trial]) {
   matching_covers_as_much(b, a)
 }
 
-proof fn fronts_match_as_much(batches: [Batch], fronts: [Batch], ours: Int) {
+proof fn fronts_match_as_much(batches: [Batch], fronts: [List<Trial>], ours: Int) {
   require fronts.size == batches.size, 0 <= ours < batches.size
-  require every at, batch in batches { match_each_other(fronts[at].trials, batch.trials) }
-  claim match_each_other(trials_in(fronts.without(ours)), trials_in(batches.without(ours)))
+  require every at, batch in batches { match_each_other(fronts[at], batch.trials) }
+  claim match_each_other(joined(fronts.without(ours)), trials_in(batches.without(ours)))
 
   pools_match(fronts.without(ours), batches.without(ours))
 }
 
-proof fn pools_match(a: [Batch], b: [Batch]) {
-  require a.size == b.size, every at in 0..a.size { match_each_other(a[at].trials, b[at].trials) }
-  claim match_each_other(trials_in(a), trials_in(b))
+proof fn pools_match(a: [List<Trial>], b: [Batch]) {
+  require a.size == b.size, every at in 0..a.size { match_each_other(a[at], b[at].trials) }
+  claim match_each_other(joined(a), trials_in(b))
 }
 
 proof fn only_the_best_rivals_matter(
@@ -51,7 +51,8 @@ proof fn only_the_best_rivals_matter(
 
 // Whatever a batch doesn't offer is matched by one of its offers, or by a rival.
 proof fn offers_cover_the_rest(offers: [Offer], offered: [Trial], ours: [Trial], rivals: [Trial]) {
-  require are_the_offers(offers, ours, rivals), stand_for(offered, offers.map(offer => offer.trial))
+  require are_the_offers(offers, ours, rivals),
+    are_first_of_each_tie(offered, offers.map(offer => offer.trial))
   require match_each_other(front_of(ours), ours)
   claim cells_of(rivals + offered) == cells_of(rivals + ours)
 

@@ -32,11 +32,6 @@ proof fn front_gains_most(trials: [Trial], kept: [Trial], chosen: [Box]) {
   }
 }
 
-spec fn is_front(kept: [Trial], trials: [Trial]) -> Bool {
-  (every trial in kept { trials.has(trial) and not is_beaten(trial, trials) })
-    and every trial in trials { is_matched(trial, kept) }
-}
-
 proof fn later_ties_never_win(
   picks: [Pick],
   few: [Trial],
@@ -44,7 +39,7 @@ proof fn later_ties_never_win(
   in_use: [Trial],
   first: Trial?,
 ) {
-  require stand_for(few, kept), is_greedy(picks, few, in_use, first)
+  require are_first_of_each_tie(few, kept), is_greedy(picks, few, in_use, first)
   claim is_greedy(picks, kept, in_use, first)
 
   prove every at, pick in picks {
@@ -55,12 +50,14 @@ proof fn later_ties_never_win(
 }
 
 proof fn first_tie_wins(pick: Pick, chosen: [Box], few: [Trial], kept: [Trial]) {
-  require stand_for(few, kept), is_best(pick, chosen, few), wins_ties(pick.trial, chosen, few)
+  require are_first_of_each_tie(few, kept),
+    is_best(pick, chosen, few),
+    wins_ties(pick.trial, chosen, few)
   claim is_best(pick, chosen, kept) and wins_ties(pick.trial, chosen, kept)
 }
 
 proof fn same_start(base: [Trial], in_use: [Trial], picks: [Pick]) {
-  require is_front(base, in_use)
+  require spans_front(base, in_use)
   claim cells_in(base, picks) == cells_in(in_use, picks)
   claim every trial: Trial {
     gain(trial, cover(base, picks)) == gain(trial, cover(in_use, picks))
@@ -81,7 +78,7 @@ proof fn only_the_best_in_use_matter(
   in_use: [Trial],
   first: Trial?,
 ) {
-  require is_front(base, in_use), is_greedy(picks, kept, base, first)
+  require spans_front(base, in_use), is_greedy(picks, kept, base, first)
   claim is_greedy(picks, kept, in_use, first)
   claim every at in 0..=picks.size { cells_in(base, picks[..at]) == cells_in(in_use, picks[..at]) }
   claim cells_in(base, picks) == cells_in(in_use, picks)
@@ -107,7 +104,7 @@ proof fn best_of_the_front_is_best(
   in_use: [Trial],
   first: Trial?,
 ) {
-  require is_front(kept, trials), is_greedy(picks, kept, in_use, first)
+  require spans_front(kept, trials), is_greedy(picks, kept, in_use, first)
   claim every at, pick in picks {
     (at == 0 and first is not none) or is_best(pick, cover(in_use, picks[..at]), trials)
   } by {
@@ -131,7 +128,7 @@ proof fn picks_are_new(picks: [Pick], kept: [Trial], in_use: [Trial], first: Tri
 }
 
 proof fn fronts_cover_as_much(base: [Trial], in_use: [Trial], kept: [Trial], trials: [Trial]) {
-  require is_front(base, in_use), is_front(kept, trials)
+  require spans_front(base, in_use), spans_front(kept, trials)
   claim cells_of(base) == cells_of(in_use)
   claim cells_of(base + kept) == cells_of(in_use + trials)
 
