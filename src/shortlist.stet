@@ -1,4 +1,7 @@
 // Chooses a few results that stand for all those of one or more batches.
+//
+// The algorithm comes first, from `summarize` down. After it are the terms that its claims use, and
+// then four theorems about whole shortlists. The parts hold only the steps of their proofs.
 part proofs/shortlist, proofs/two_runs
 
 import big { Integer }
@@ -25,22 +28,10 @@ pub data Summary {
   is_reached: Bool,        // whether `covered` is some volume, and at least the target
 }
 
-// The picks are among the batches' results, and the other figures fit the picks.
-pub spec fn is_drawn_from(summary: Summary, batches: [Batch]) -> Bool {
-  (every pick in summary.picks {
-    trials_in(batches).has(pick.trial) and 0 <= pick.covered.value() <= summary.total.value()
-  }) and every each in summary.replaced { each.winner < summary.picks.size }
-}
-
 pub type Percent = Int where 1 <= it <= 100
 
 // The share of the total at which picking stops.
 data Target { percent: Percent, total: Integer }
-
-// With no volume at all, there's nothing to reach.
-spec fn reaches(covered: Int, percent: Int, total: Int) -> Bool {
-  total > 0 and 100 * covered >= percent * total
-}
 
 fn Target.is_reached_by(self, covered: Integer) -> Bool {
   claim result == reaches(covered.value(), @percent, @total.value())
@@ -51,62 +42,6 @@ fn Target.is_reached_by(self, covered: Integer) -> Bool {
 
 // `bound` is what the trial added when it was last measured. Later picks can only lower that.
 data Candidate { trial: Trial, bound: Integer }
-
-spec fn cover(in_use: [Trial], picks: [Pick]) -> [Box] {
-  in_use.map(trial => trial.box) + picks.map(pick => pick.trial.box)
-}
-
-spec fn cells_in(in_use: [Trial], picks: [Pick]) -> Int {
-  cells.count(cover(in_use, picks), max_axes)
-}
-
-spec fn gain(trial: Trial, chosen: [Box]) -> Int { cells.gain(trial.box, chosen, max_axes) }
-
-// The pick adds what it says, which is something, and no trial would add more.
-spec fn is_best(pick: Pick, chosen: [Box], trials: [Trial]) -> Bool {
-  pick.adds.value() == gain(pick.trial, chosen)
-    and pick.adds.value() > 0
-    and every trial in trials { gain(trial, chosen) <= pick.adds.value() }
-}
-
-spec fn is_exhausted(trials: [Trial], chosen: [Box]) -> Bool {
-  every trial in trials { gain(trial, chosen) <= 0 }
-}
-
-// Every trial that's listed before this one would add less.
-spec fn wins_ties(trial: Trial, chosen: [Box], trials: [Trial]) -> Bool {
-  any at, each in trials {
-    each == trial and every earlier in 0..at { gain(trials[earlier], chosen) < gain(trial, chosen) }
-  }
-}
-
-// It's one of `trials`, none of them beats it, and it adds something to the designs in use.
-pub spec fn is_worth_picking(trial: Trial, trials: [Trial], in_use: [Trial]) -> Bool {
-  trials.has(trial) and not is_beaten(trial, trials) and gain(trial, cover(in_use, [])) > 0
-}
-
-// The pick is the `given` trial, and adds what it says. If none is given, it's the best there is.
-spec fn is_next(pick: Pick, chosen: [Box], trials: [Trial], given: Trial?) -> Bool {
-  if given is some(trial) {
-    pick.trial == trial and pick.adds.value() == gain(trial, chosen)
-  } else {
-    is_best(pick, chosen, trials) and wins_ties(pick.trial, chosen, trials)
-  }
-}
-
-// After any `first`, each pick is the best of `trials` to follow those before it. Every pick says
-// what they cover together.
-spec fn is_greedy(picks: [Pick], trials: [Trial], in_use: [Trial], first: Trial?) -> Bool {
-  every at, pick in picks {
-    is_next(pick, cover(in_use, picks[..at]), trials, if at == 0 { first } else { none })
-      and pick.covered.value() == cells_in(in_use, picks[..at + 1])
-  }
-}
-
-// No pick is made once the target is reached.
-spec fn are_needed(picks: [Pick], in_use: [Trial], percent: Int, total: Int) -> Bool {
-  every at in 0..picks.size { not reaches(cells_in(in_use, picks[..at]), percent, total) }
-}
 
 // Works out the figures that the shortlist command prints. Nothing adds any volume once all of it
 // is covered, so a target of 100% is the same as none. If there's a `first`, it's picked before any
@@ -189,6 +124,105 @@ fn contenders_in(batches: [Batch]) -> List<Trial> {
   front.unbeaten_without_ties(pooled(batches))
 }
 
+// Picks up to `count` results, until the target is reached. After any `first`, each is the one that
+// adds the most to the picks before it and the designs in use, whose volume is `already`.
+fn choose(
+  trials: [Trial],
+  in_use: [Trial],
+  already: Integer,
+  count: Int,
+  target: Target,
+  first: Trial?,
+) -> List<Pick> {
+  require count >= 0
+  proved require already.value() == cells_of(in_use)
+  claim result.size <= count
+  claim is_greedy(result, trials, in_use, first)
+  claim are_needed(result, in_use, target.percent, target.total.value())
+  claim result.size == count
+    or reaches(cells_in(in_use, result), target.percent, target.total.value())
+    or is_exhausted(trials, cover(in_use, result))
+
+  var candidates = trials.map(trial => Candidate { trial, bound: trial.box.volume() })
+  var picks = List<Pick>(), chosen = boxes_of(in_use)
+  while picks.size < count and not target.is_reached_by(covered_by(picks, already)) {
+    invariant entrants(candidates) == trials
+    invariant chosen == cover(in_use, picks) and are_bounded(candidates, chosen)
+    invariant is_greedy(picks, trials, in_use, first)
+
+    pick = if picks.is_empty() and first is some(trial) {
+      adds = volume.added(trial.box, chosen)
+      Pick { trial, adds, covered: already.add(adds) }
+    } else {
+      next_pick(edit candidates, chosen, covered_by(picks, already)) else break
+    }
+
+    proof bounds_last(candidates, chosen, pick.trial.box)
+    chosen.push(pick.trial.box)
+    picks.push(pick)
+  }
+
+  picks
+}
+
+fn covered_by(picks: [Pick], already: Integer) -> Integer { picks.last()?.covered else already }
+
+// Returns none if no candidate adds anything. Only the leader is measured again: if it still meets
+// its bound, no other can do better.
+fn next_pick(edit candidates: List<Candidate>, chosen: [Box], covered: Integer) -> Pick? {
+  proved require are_bounded(candidates, chosen)
+  claim are_bounded(candidates, chosen)
+  claim entrants(candidates) == entrants(old candidates)
+  claim if result is some(pick) {
+    entrants(old candidates).has(pick.trial)
+      and is_best(pick, chosen, entrants(old candidates))
+      and wins_ties(pick.trial, chosen, entrants(old candidates))
+      and pick.covered.value() == covered.value() + pick.adds.value()
+  } else {
+    every trial in entrants(old candidates) { gain(trial, chosen) <= 0 }
+  }
+
+  loop {
+    // Each turn that goes on makes one more bound exact.
+    decreases candidates.count(each => each.bound.value() != gain(each.trial, chosen))
+
+    at = try find_leader(candidates)
+    edit leader = candidates[at]
+    if leader.bound.is_zero() { return none }
+
+    adds = volume.added(leader.trial.box, chosen)
+    proof adds.equals_by_value(leader.bound)
+    if adds == leader.bound {
+      return Pick { trial: leader.trial, adds, covered: covered.add(adds) }
+    }
+
+    leader.bound = adds
+  }
+}
+
+// Finds the highest bound. A tie goes to the first, and so to the earlier row.
+fn find_leader(candidates: [Candidate]) -> Size? {
+  claim (result is none) == candidates.is_empty()
+  claim if result is some(at) {
+    at < candidates.size
+      and every other in candidates { other.bound.value() <= candidates[at].bound.value() }
+  }
+
+  claim if result is some(at) {
+    every earlier in 0..at {
+      candidates[earlier].bound.value() < candidates[at].bound.value()
+    }
+  }
+
+  if candidates.is_empty() { return none }
+  var leader: Size = 0
+  for at, candidate in candidates {
+    if candidate.bound.compare(candidates[leader].bound) > 0 { leader = at }
+  }
+
+  leader
+}
+
 // Finds the batch that a pick came from. If several have that very result, the first won the tie.
 pub fn source_of(pick: Pick, batches: [Batch]) -> Size {
   proved require trials_in(batches).has(pick.trial)
@@ -197,6 +231,78 @@ pub fn source_of(pick: Pick, batches: [Batch]) -> Size {
 
   batches.find_where(batch => batch.trials.has(pick.trial)) else never
 }
+
+// ---- The terms that the claims use ----
+
+// With no volume at all, there's nothing to reach.
+spec fn reaches(covered: Int, percent: Int, total: Int) -> Bool {
+  total > 0 and 100 * covered >= percent * total
+}
+
+spec fn cover(in_use: [Trial], picks: [Pick]) -> [Box] {
+  in_use.map(trial => trial.box) + picks.map(pick => pick.trial.box)
+}
+
+spec fn cells_in(in_use: [Trial], picks: [Pick]) -> Int {
+  cells.count(cover(in_use, picks), max_axes)
+}
+
+spec fn gain(trial: Trial, chosen: [Box]) -> Int { cells.gain(trial.box, chosen, max_axes) }
+
+// The pick adds what it says, which is something, and no trial would add more.
+spec fn is_best(pick: Pick, chosen: [Box], trials: [Trial]) -> Bool {
+  pick.adds.value() == gain(pick.trial, chosen)
+    and pick.adds.value() > 0
+    and every trial in trials { gain(trial, chosen) <= pick.adds.value() }
+}
+
+spec fn is_exhausted(trials: [Trial], chosen: [Box]) -> Bool {
+  every trial in trials { gain(trial, chosen) <= 0 }
+}
+
+// Every trial that's listed before this one would add less.
+spec fn wins_ties(trial: Trial, chosen: [Box], trials: [Trial]) -> Bool {
+  any at, each in trials {
+    each == trial and every earlier in 0..at { gain(trials[earlier], chosen) < gain(trial, chosen) }
+  }
+}
+
+// It's one of `trials`, none of them beats it, and it adds something to the designs in use.
+pub spec fn is_worth_picking(trial: Trial, trials: [Trial], in_use: [Trial]) -> Bool {
+  trials.has(trial) and not is_beaten(trial, trials) and gain(trial, cover(in_use, [])) > 0
+}
+
+// The pick is the `given` trial, and adds what it says. If none is given, it's the best there is.
+spec fn is_next(pick: Pick, chosen: [Box], trials: [Trial], given: Trial?) -> Bool {
+  if given is some(trial) {
+    pick.trial == trial and pick.adds.value() == gain(trial, chosen)
+  } else {
+    is_best(pick, chosen, trials) and wins_ties(pick.trial, chosen, trials)
+  }
+}
+
+// After any `first`, each pick is the best of `trials` to follow those before it. Every pick says
+// what they cover together.
+spec fn is_greedy(picks: [Pick], trials: [Trial], in_use: [Trial], first: Trial?) -> Bool {
+  every at, pick in picks {
+    is_next(pick, cover(in_use, picks[..at]), trials, if at == 0 { first } else { none })
+      and pick.covered.value() == cells_in(in_use, picks[..at + 1])
+  }
+}
+
+// No pick is made once the target is reached.
+spec fn are_needed(picks: [Pick], in_use: [Trial], percent: Int, total: Int) -> Bool {
+  every at in 0..picks.size { not reaches(cells_in(in_use, picks[..at]), percent, total) }
+}
+
+// The picks are among the batches' results, and the other figures fit the picks.
+pub spec fn is_drawn_from(summary: Summary, batches: [Batch]) -> Bool {
+  (every pick in summary.picks {
+    trials_in(batches).has(pick.trial) and 0 <= pick.covered.value() <= summary.total.value()
+  }) and every each in summary.replaced { each.winner < summary.picks.size }
+}
+
+// ---- Theorems about whole shortlists ----
 
 // The other claims compare boxes, and so leave out the rows that have none.
 pub proof fn no_row_beats_a_pick(
@@ -359,103 +465,4 @@ pub proof fn naming_the_best_changes_nothing(
       in_use,
     )
   }
-}
-
-fn covered_by(picks: [Pick], already: Integer) -> Integer { picks.last()?.covered else already }
-
-// Picks up to `count` results, until the target is reached. After any `first`, each is the one that
-// adds the most to the picks before it and the designs in use, whose volume is `already`.
-fn choose(
-  trials: [Trial],
-  in_use: [Trial],
-  already: Integer,
-  count: Int,
-  target: Target,
-  first: Trial?,
-) -> List<Pick> {
-  require count >= 0
-  proved require already.value() == cells_of(in_use)
-  claim result.size <= count
-  claim is_greedy(result, trials, in_use, first)
-  claim are_needed(result, in_use, target.percent, target.total.value())
-  claim result.size == count
-    or reaches(cells_in(in_use, result), target.percent, target.total.value())
-    or is_exhausted(trials, cover(in_use, result))
-
-  var candidates = trials.map(trial => Candidate { trial, bound: trial.box.volume() })
-  var picks = List<Pick>(), chosen = boxes_of(in_use)
-  while picks.size < count and not target.is_reached_by(covered_by(picks, already)) {
-    invariant entrants(candidates) == trials
-    invariant chosen == cover(in_use, picks) and are_bounded(candidates, chosen)
-    invariant is_greedy(picks, trials, in_use, first)
-
-    pick = if picks.is_empty() and first is some(trial) {
-      adds = volume.added(trial.box, chosen)
-      Pick { trial, adds, covered: already.add(adds) }
-    } else {
-      next_pick(edit candidates, chosen, covered_by(picks, already)) else break
-    }
-
-    proof bounds_last(candidates, chosen, pick.trial.box)
-    chosen.push(pick.trial.box)
-    picks.push(pick)
-  }
-
-  picks
-}
-
-// Returns none if no candidate adds anything. Only the leader is measured again: if it still meets
-// its bound, no other can do better.
-fn next_pick(edit candidates: List<Candidate>, chosen: [Box], covered: Integer) -> Pick? {
-  proved require are_bounded(candidates, chosen)
-  claim are_bounded(candidates, chosen)
-  claim entrants(candidates) == entrants(old candidates)
-  claim if result is some(pick) {
-    entrants(old candidates).has(pick.trial)
-      and is_best(pick, chosen, entrants(old candidates))
-      and wins_ties(pick.trial, chosen, entrants(old candidates))
-      and pick.covered.value() == covered.value() + pick.adds.value()
-  } else {
-    every trial in entrants(old candidates) { gain(trial, chosen) <= 0 }
-  }
-
-  loop {
-    // Each turn that goes on makes one more bound exact.
-    decreases candidates.count(each => each.bound.value() != gain(each.trial, chosen))
-
-    at = try find_leader(candidates)
-    edit leader = candidates[at]
-    if leader.bound.is_zero() { return none }
-
-    adds = volume.added(leader.trial.box, chosen)
-    proof adds.equals_by_value(leader.bound)
-    if adds == leader.bound {
-      return Pick { trial: leader.trial, adds, covered: covered.add(adds) }
-    }
-
-    leader.bound = adds
-  }
-}
-
-// Finds the highest bound. A tie goes to the first, and so to the earlier row.
-fn find_leader(candidates: [Candidate]) -> Size? {
-  claim (result is none) == candidates.is_empty()
-  claim if result is some(at) {
-    at < candidates.size
-      and every other in candidates { other.bound.value() <= candidates[at].bound.value() }
-  }
-
-  claim if result is some(at) {
-    every earlier in 0..at {
-      candidates[earlier].bound.value() < candidates[at].bound.value()
-    }
-  }
-
-  if candidates.is_empty() { return none }
-  var leader: Size = 0
-  for at, candidate in candidates {
-    if candidate.bound.compare(candidates[leader].bound) > 0 { leader = at }
-  }
-
-  leader
 }
