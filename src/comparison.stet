@@ -6,7 +6,7 @@ import parallel
 import ./batches { Batch, Trial, boxes_of, pooled, trials_in }
 import ./boxes { Box, max_axes }
 import ./cells
-import ./front { cells_of, front_of, is_beaten, is_matched, matching_covers_as_much }
+import ./front { front_of, is_beaten, is_matched, matching_covers_as_much, volume_of }
 import ./ties { are_first_of_each_tie, without_ties }
 import ./volume
 
@@ -21,12 +21,12 @@ pub data Summary { combined: Integer, standings: List<Standing> }
 
 // Works out the figures that the compare command prints.
 pub fn summarize(batches: [Batch]) -> Summary {
-  claim result.combined.value() == cells_of(trials_in(batches))
+  claim result.combined.value() == volume_of(trials_in(batches))
   claim result.standings.size == batches.size
   claim every at, each in result.standings {
     rivals = trials_in(batches.without(at))
-    each.volume.value() == cells_of(batches[at].trials)
-      and each.alone.value() == result.combined.value() - cells_of(rivals)
+    each.volume.value() == volume_of(batches[at].trials)
+      and each.alone.value() == result.combined.value() - volume_of(rivals)
       and are_the_offers(each.offers, batches[at].trials, rivals)
   }
 
@@ -40,8 +40,8 @@ pub fn summarize(batches: [Batch]) -> Summary {
   }
 
   prove every at in 0..batches.size {
-    cells_of(trials_in(batches.without(at)) + batches[at].trials) == cells_of(trials_in(batches))
-      and cells_of(batches[at].trials) <= cells_of(trials_in(batches))
+    volume_of(trials_in(batches.without(at)) + batches[at].trials) == volume_of(trials_in(batches))
+      and volume_of(batches[at].trials) <= volume_of(trials_in(batches))
   } by {
     rivals_are_the_rest(batches, at)
   }
@@ -92,8 +92,8 @@ fn rivals_of(lists: [List<Trial>], ours: Size) -> List<Trial> {
 }
 
 spec fn is_standing(standing: Standing, ours: [Trial], rivals: [Trial]) -> Bool {
-  standing.volume.value() == cells_of(ours)
-    and standing.alone.value() == cells_of(rivals + ours) - cells_of(rivals)
+  standing.volume.value() == volume_of(ours)
+    and standing.alone.value() == volume_of(rivals + ours) - volume_of(rivals)
     and are_the_offers(standing.offers, ours, rivals)
 }
 
@@ -118,7 +118,7 @@ spec fn are_the_offers(offers: [Offer], ours: [Trial], rivals: [Trial]) -> Bool 
   offers.map(offer => offer.trial) == front_of(ours).filter(trial => not is_matched(trial, rivals))
     and (every offer in offers {
       is_ours_alone(offer.trial, ours, rivals)
-        and offer.adds.value() == cells_of(rivals + [offer.trial]) - cells_of(rivals)
+        and offer.adds.value() == volume_of(rivals + [offer.trial]) - volume_of(rivals)
     })
     and every trial in ours {
       if is_ours_alone(trial, ours, rivals) {
@@ -147,7 +147,7 @@ fn offered_alone(ours: [Trial], rivals: [Trial]) -> List<Offer> {
 
   rival_boxes = boxes_of(rivals)
   prove every trial in unmatched {
-    cells.gain(trial.box, rival_boxes, max_axes) == cells_of(rivals + [trial]) - cells_of(rivals)
+    cells.gain(trial.box, rival_boxes, max_axes) == volume_of(rivals + [trial]) - volume_of(rivals)
   }
 
   gains = gains_of(unmatched, rival_boxes)

@@ -19,7 +19,7 @@ pub spec fn is_matched(trial: Trial, trials: [Trial]) -> Bool {
   any other in trials { other.box.contains(trial.box) }
 }
 
-pub spec fn cells_of(trials: [Trial]) -> Int {
+pub spec fn volume_of(trials: [Trial]) -> Int {
   cells.count(trials.map(trial => trial.box), max_axes)
 }
 
@@ -88,7 +88,7 @@ fn unbeaten_boxes(trials: [Trial]) -> List<Box> {
 }
 
 pub fn total_volume(trials: [Trial]) -> Integer {
-  claim result.value() == cells_of(trials)
+  claim result.value() == volume_of(trials)
 
   best = unbeaten_boxes(trials)
   proof cells.same_cover(best, trials.map(trial => trial.box), max_axes)
@@ -146,11 +146,11 @@ pub data Summary { total: Integer, kept: List<Kept>, beaten: List<Beaten> }
 // Works out the figures that the volume command prints.
 pub fn summarize(trials: [Trial]) -> Summary {
   spec best = front_of(trials)
-  claim result.total.value() == cells_of(trials) and result.total.value() == cells_of(best)
+  claim result.total.value() == volume_of(trials) and result.total.value() == volume_of(best)
   claim result.kept.size + result.beaten.size == trials.size
   claim result.kept.map(each => each.trial) == best
   claim every at, each in result.kept {
-    each.unique.value() == cells_of(best) - cells_of(best.without(at))
+    each.unique.value() == volume_of(best) - volume_of(best.without(at))
   }
 
   claim every each in result.kept { 0 <= each.unique.value() <= result.total.value() }
@@ -189,7 +189,7 @@ pub fn unique_volumes(trials: [Trial]) -> List<Integer> {
   claim result.size == trials.size
   claim every unique in result { unique.value() >= 0 }
   claim every at, unique in result {
-    unique.value() == cells_of(trials) - cells_of(trials.without(at))
+    unique.value() == volume_of(trials) - volume_of(trials.without(at))
   }
 
   boxes = boxes_of(trials)
@@ -203,7 +203,7 @@ pub fn unique_volumes(trials: [Trial]) -> List<Integer> {
 
   prove every at in 0..trials.size {
     unique_cells(boxes[at], tied.has(boxes[at]), different)
-      == cells_of(trials) - cells_of(trials.without(at))
+      == volume_of(trials) - volume_of(trials.without(at))
   } by {
     unique_is_lost(trials, boxes, different, at, tied.has(boxes[at]))
   }

@@ -9,8 +9,8 @@ import ./batches { Batch, Trial, boxes_of, is_batch_of, is_scored, pooled, trial
 import ./boxes { Box, max_axes }
 import ./cells
 import ./front {
-  Beaten, cells_of, front_of, has_first_winner, is_beaten, is_matched, matching_covers_as_much,
-  spans_front,
+  Beaten, front_of, has_first_winner, is_beaten, is_matched, matching_covers_as_much, spans_front,
+  volume_of,
 }
 import ./measures { Measures, is_acceptable, scores_beat }
 import ./ties { are_first_of_each_tie }
@@ -56,13 +56,14 @@ pub fn summarize(
   require count >= 0
   proved require if first is some(trial) { is_worth_picking(trial, trials_in(batches), in_use) }
   spec trials = trials_in(batches)
-  claim result.already.value() == cells_of(in_use)
-  claim result.covered.value() == cells_in(in_use, result.picks)
-  claim result.total.value() == cells_of(in_use + trials)
+  claim result.already.value() == volume_of(in_use)
+  claim result.covered.value() == volume_built(in_use, result.picks)
+  claim result.total.value() == volume_of(in_use + trials)
 
   claim is_greedy(result.picks, front_of(trials), in_use, first)
   claim every at, pick in result.picks {
-    (at == 0 and first is not none) or is_best(pick, cover(in_use, result.picks[..at]), trials)
+    (at == 0 and first is not none)
+      or is_best(pick, boxes_built(in_use, result.picks[..at]), trials)
   }
 
   // Nobody is told to build a beaten design, or one that's no better than what they already have.
@@ -91,18 +92,20 @@ pub fn summarize(
   claim result.replaced.map(each => each.trial) == in_use.filter(trial => is_beaten(trial, winners))
   claim every each in result.replaced { has_first_winner(each, winners) }
 
-  kept = contenders_in(batches)
-  base = front.unbeaten_without_ties(in_use)
-  already = volume.union(boxes_of(base))
-  target = Target { percent, total: volume.union(boxes_of(base + kept)) }
-  picks = choose(kept, base, already, count, target, first)
+  contenders = contenders_in(batches)
+  best_in_use = front.unbeaten_without_ties(in_use)
+  already = volume.union(boxes_of(best_in_use))
+  target = Target { percent, total: volume.union(boxes_of(best_in_use + contenders)) }
+  picks = choose(contenders, best_in_use, already, count, target, first)
   covered = covered_by(picks, already)
-  proof only_the_best_in_use_matter(picks, kept, base, in_use, first)
-  proof later_ties_never_win(picks, kept, front_of(trials), in_use, first)
-  proof best_of_the_front_is_best(picks, front_of(trials), trials_in(batches), in_use, first)
+
+  proof only_the_best_in_use_matter(picks, contenders, best_in_use, in_use, first)
+  proof later_ties_never_win(picks, contenders, front_of(trials), in_use, first)
+  proof best_of_the_front_is_best(picks, front_of(trials), trials, in_use, first)
   proof picks_are_new(picks, front_of(trials), in_use, first)
-  proof fronts_cover_as_much(base, in_use, kept, trials_in(batches))
-  proof picks_cover_no_more(picks, kept, base)
+  proof fronts_cover_as_much(best_in_use, in_use, contenders, trials)
+  proof picks_cover_no_more(picks, contenders, best_in_use)
+
   Summary {
     replaced: front.beaten_by(picks.map(pick => pick.trial), in_use),
     is_reached: target.is_reached_by(covered),
@@ -135,19 +138,19 @@ fn choose(
   first: Trial?,
 ) -> List<Pick> {
   require count >= 0
-  proved require already.value() == cells_of(in_use)
+  proved require already.value() == volume_of(in_use)
   claim result.size <= count
   claim is_greedy(result, trials, in_use, first)
   claim are_needed(result, in_use, target.percent, target.total.value())
   claim result.size == count
-    or reaches(cells_in(in_use, result), target.percent, target.total.value())
-    or is_exhausted(trials, cover(in_use, result))
+    or reaches(volume_built(in_use, result), target.percent, target.total.value())
+    or is_exhausted(trials, boxes_built(in_use, result))
 
   var candidates = trials.map(trial => Candidate { trial, bound: trial.box.volume() })
   var picks = List<Pick>(), chosen = boxes_of(in_use)
   while picks.size < count and not target.is_reached_by(covered_by(picks, already)) {
     invariant entrants(candidates) == trials
-    invariant chosen == cover(in_use, picks) and are_bounded(candidates, chosen)
+    invariant chosen == boxes_built(in_use, picks) and are_bounded(candidates, chosen)
     invariant is_greedy(picks, trials, in_use, first)
 
     pick = if picks.is_empty() and first is some(trial) {
@@ -239,12 +242,13 @@ spec fn reaches(covered: Int, percent: Int, total: Int) -> Bool {
   total > 0 and 100 * covered >= percent * total
 }
 
-spec fn cover(in_use: [Trial], picks: [Pick]) -> [Box] {
+// What a team would have, once it had built these picks beside the designs in use.
+spec fn boxes_built(in_use: [Trial], picks: [Pick]) -> [Box] {
   in_use.map(trial => trial.box) + picks.map(pick => pick.trial.box)
 }
 
-spec fn cells_in(in_use: [Trial], picks: [Pick]) -> Int {
-  cells.count(cover(in_use, picks), max_axes)
+spec fn volume_built(in_use: [Trial], picks: [Pick]) -> Int {
+  cells.count(boxes_built(in_use, picks), max_axes)
 }
 
 spec fn gain(trial: Trial, chosen: [Box]) -> Int { cells.gain(trial.box, chosen, max_axes) }
@@ -269,7 +273,7 @@ spec fn wins_ties(trial: Trial, chosen: [Box], trials: [Trial]) -> Bool {
 
 // It's one of `trials`, none of them beats it, and it adds something to the designs in use.
 pub spec fn is_worth_picking(trial: Trial, trials: [Trial], in_use: [Trial]) -> Bool {
-  trials.has(trial) and not is_beaten(trial, trials) and gain(trial, cover(in_use, [])) > 0
+  trials.has(trial) and not is_beaten(trial, trials) and gain(trial, boxes_built(in_use, [])) > 0
 }
 
 // The pick is the `given` trial, and adds what it says. If none is given, it's the best there is.
@@ -285,14 +289,16 @@ spec fn is_next(pick: Pick, chosen: [Box], trials: [Trial], given: Trial?) -> Bo
 // what they cover together.
 spec fn is_greedy(picks: [Pick], trials: [Trial], in_use: [Trial], first: Trial?) -> Bool {
   every at, pick in picks {
-    is_next(pick, cover(in_use, picks[..at]), trials, if at == 0 { first } else { none })
-      and pick.covered.value() == cells_in(in_use, picks[..at + 1])
+    is_next(pick, boxes_built(in_use, picks[..at]), trials, if at == 0 { first } else { none })
+      and pick.covered.value() == volume_built(in_use, picks[..at + 1])
   }
 }
 
 // No pick is made once the target is reached.
 spec fn are_needed(picks: [Pick], in_use: [Trial], percent: Int, total: Int) -> Bool {
-  every at in 0..picks.size { not reaches(cells_in(in_use, picks[..at]), percent, total) }
+  every at in 0..picks.size {
+    not reaches(volume_built(in_use, picks[..at]), percent, total)
+  }
 }
 
 // The picks are among the batches' results, and the other figures fit the picks.
@@ -411,12 +417,12 @@ pub proof fn a_target_only_ends_the_list(
 
   if summarize(batches, in_use, count, percent, first) returns short
       and summarize(batches, in_use, count, 100, first) returns full {
-    spec kept = front_of(trials_in(batches))
+    spec unbeaten = front_of(trials_in(batches))
     same_choices(
       short.picks,
       full.picks,
-      kept,
-      kept,
+      unbeaten,
+      unbeaten,
       in_use,
       first,
       first,
@@ -449,12 +455,12 @@ pub proof fn naming_the_best_changes_nothing(
       and named.is_reached == free.is_reached
   }
 
-  spec kept = front_of(trials_in(batches))
+  spec unbeaten = front_of(trials_in(batches))
   prove is_worth_picking(best, trials_in(batches), in_use)
-  prove is_greedy(free.picks, kept, in_use, best)
+  prove is_greedy(free.picks, unbeaten, in_use, best)
   if summarize(batches, in_use, count, percent, best) returns named {
     spec size = min(named.picks.size, free.picks.size)
-    same_choices(named.picks, free.picks, kept, kept, in_use, best, best, size)
+    same_choices(named.picks, free.picks, unbeaten, unbeaten, in_use, best, best, size)
     prove named.picks.size == free.picks.size
     spec winners = free.picks.map(pick => pick.trial)
     same_replacements(

@@ -6,7 +6,7 @@ spec fn match_each_other(a: [Trial], b: [Trial]) -> Bool {
 
 proof fn same_volume(a: [Trial], b: [Trial]) {
   require match_each_other(a, b)
-  claim cells_of(a) == cells_of(b)
+  claim volume_of(a) == volume_of(b)
 
   matching_covers_as_much(a, b)
   matching_covers_as_much(b, a)
@@ -43,7 +43,7 @@ proof fn only_the_best_rivals_matter(
     trial => not is_matched(trial, rivals),
   )
   prove every offer in found.offers {
-    cells_of(best + [offer.trial]) == cells_of(rivals + [offer.trial])
+    volume_of(best + [offer.trial]) == volume_of(rivals + [offer.trial])
   } by {
     same_volume(best + [offer.trial], rivals + [offer.trial])
   }
@@ -54,7 +54,7 @@ proof fn offers_cover_the_rest(offers: [Offer], offered: [Trial], ours: [Trial],
   require are_the_offers(offers, ours, rivals),
     are_first_of_each_tie(offered, offers.map(offer => offer.trial))
   require match_each_other(front_of(ours), ours)
-  claim cells_of(rivals + offered) == cells_of(rivals + ours)
+  claim volume_of(rivals + offered) == volume_of(rivals + ours)
 
   prove every trial in front_of(ours) { is_matched(trial, rivals + offered) }
 
@@ -65,8 +65,8 @@ proof fn rivals_are_the_rest(batches: [Batch], ours: Int) {
   require 0 <= ours < batches.size
 
   spec rivals = trials_in(batches.without(ours))
-  claim cells_of(rivals + batches[ours].trials) == cells_of(trials_in(batches))
-  claim cells_of(batches[ours].trials) <= cells_of(trials_in(batches))
+  claim volume_of(rivals + batches[ours].trials) == volume_of(trials_in(batches))
+  claim volume_of(batches[ours].trials) <= volume_of(trials_in(batches))
   claim every other, batch in batches {
     other == ours or every trial in batch.trials { rivals.has(trial) }
   }

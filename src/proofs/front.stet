@@ -2,7 +2,7 @@ part of front
 
 pub proof fn matching_covers_as_much(worse: [Trial], better: [Trial]) {
   require every trial in worse { is_matched(trial, better) }
-  claim cells_of(worse) <= cells_of(better)
+  claim volume_of(worse) <= volume_of(better)
 
   cells.grows(worse.map(trial => trial.box), better.map(trial => trial.box), max_axes)
 }
@@ -16,7 +16,7 @@ proof fn more_rows_cover_as_much(
 ) {
   require is_batch_of(before, rows, measures), is_batch_of(after, more_rows, measures)
   require every row in rows { more_rows.has(row) }
-  claim cells_of(before.trials) <= cells_of(after.trials)
+  claim volume_of(before.trials) <= volume_of(after.trials)
 
   prove every trial in before.trials { before.trials.map(each => each.scores).has(trial.scores) }
   prove every trial in before.trials { after.trials.map(each => each.scores).has(trial.scores) }
@@ -47,7 +47,7 @@ proof fn unique_is_lost(trials: [Trial], boxes: [Box], different: [Box], at: Int
   require every box: Box { different.has(box) == boxes.has(box) }
   require is_tied == comes_again(boxes, at)
   claim unique_cells(boxes[at], is_tied, different)
-    == cells_of(trials) - cells_of(trials.without(at))
+    == volume_of(trials) - volume_of(trials.without(at))
 
   box = boxes[at]
   others = boxes[..at] + boxes[at + 1..]

@@ -32,7 +32,7 @@ proof fn same_choices(
   require is_greedy(a, from_a, in_use, first_a), is_greedy(b, from_b, in_use, first_b)
   require first_a?.scores == first_b?.scores, first_a?.box == first_b?.box
   decreases size
-  claim cover(in_use, a[..size]) == cover(in_use, b[..size])
+  claim boxes_built(in_use, a[..size]) == boxes_built(in_use, b[..size])
   claim every at in 0..size { is_alike(a[at], b[at]) }
   claim if from_a == from_b and first_a == first_b {
     every at in 0..size { a[at].trial == b[at].trial }
@@ -42,7 +42,7 @@ proof fn same_choices(
     last = size - 1
     same_choices(a, b, from_a, from_b, in_use, first_a, first_b, last)
     if last > 0 or first_a is none {
-      same_choice(a[last], b[last], from_a, from_b, cover(in_use, a[..last]))
+      same_choice(a[last], b[last], from_a, from_b, boxes_built(in_use, a[..last]))
     }
   }
 }
