@@ -116,13 +116,14 @@ fn find(name: Text, batches: [Batch], measures: Measures) -> Trial {
   fail Refusal.missing
 }
 
-// Offers the first two of these rows as a table prints them, since a message's escapes couldn't be
-// typed back.
-fn offers_from(take rows: List<Name>) -> List<Text> {
-  proved require every row in rows { row.line is not none }
-
-  rows.sort_by_int(row => row.line else never)
-  rows.first_items(2).map(row => unicode.format_table([[row.shown()]], []).trim())
+// Offers the two rows with the lowest line numbers. They're written as a table prints them, since a
+// message's escapes couldn't be typed back.
+fn offers_from(rows: [Name]) -> List<Text> {
+  lines = rows.filter_map(row => row.line).sorted()
+  lines.first_items(2).map(line => {
+    row = rows.first_where(each => each.line == line) else never
+    unicode.format_table([[row.shown()]], []).trim()
+  })
 }
 
 // Naming a result doesn't let it off the rules that no pick is beaten, and each adds some volume.

@@ -111,6 +111,7 @@ fn repeats(option: Str, args: [Text]) -> Bool {
   options.count(arg => arg.cut('=').0 == option) > 1
 }
 
+// Works out the figures of the shortlist that the options ask for.
 fn pick(
   wanted: Shortlist,
   offered: [Batch],
