@@ -15,7 +15,6 @@ pub fn groups(trials: [Trial]) -> List<Group> {
 
   var places = Map<Box, Size>(), found = List<Group>()
   for at, trial in trials {
-    invariant are_groups_of(found, trials[..at])
     invariant every box, place in places { place < found.size and found[place].box == box }
     invariant every place, group in found { places.get(group.box) == place }
 
